@@ -1,0 +1,69 @@
+// The catalog of fault phrases, and the file that it's read from:
+//
+//     # A comment
+//     critical: Uncorrectable ECC error
+//       benign: EINJ test: Uncorrectable ECC error
+//     warning: " CE "
+
+// The most severe comes first.
+pub type Severity = critical | warning | info
+
+// `benign` lists the contexts that excuse this phrase. Each is a longer text that contains it.
+pub data Phrase { text: Text, severity: Severity, benign: List<Text> = [] }
+
+// A phrase's position in its catalog.
+pub type PhraseId = Size
+
+pub table Mistake   | message: LogLine {
+  unknown_label     | "expected critical:, warning:, info: or benign:, and then some text"
+  no_text           | "there's no text after the colon"
+  repeated_phrase   | "this phrase is already in the catalog"
+  orphan_context    | "a benign context has to come after its phrase"
+  unrelated_context | "this context doesn't contain its phrase, so it could never excuse it"
+}
+
+pub type Invalid = line(number: Int, mistake: Mistake) | no_phrases
+
+pub fn Invalid.message(self) -> Text {
+  match self {
+    :line(number, mistake) => "line {number}: {mistake.message}"
+    :no_phrases => "the catalog has no phrases"
+  }
+}
+
+pub fn parse(source: Str) -> List<Phrase> {
+  var phrases = List<Phrase>()
+  for index, line in source.trim_prefix("\u{feff}").lines() {
+    entry = line.trim()
+    if entry.is_empty() or entry.starts_with("#") { continue }
+    add_entry(edit phrases, entry) catch mistake { fail Invalid.line(index + 1, mistake) }
+  }
+
+  // An empty catalog would pass every board.
+  if phrases.is_empty() { fail Invalid.no_phrases }
+  phrases
+}
+
+fn add_entry(edit phrases: List<Phrase>, entry: Str) {
+  (label, some(rest)) = entry.cut(':') else fail Mistake.unknown_label
+  text = unquoted(rest.trim())
+  if label == "benign" { return add_context(edit phrases, text) }
+
+  severity = Severity.from_name(label) else fail Mistake.unknown_label
+  if text.is_empty() { fail Mistake.no_text }
+  if phrases.any(phrase => phrase.text == text) { fail Mistake.repeated_phrase }
+  phrases.push(Phrase { text, severity })
+}
+
+fn add_context(edit phrases: List<Phrase>, context: Str) {
+  edit phrase = phrases.last() else fail Mistake.orphan_context
+  if context.is_empty() { fail Mistake.no_text }
+  if not context.contains(phrase.text) { fail Mistake.unrelated_context }
+  phrase.benign.push(context)
+}
+
+// Quotes around a text keep the spaces at its ends.
+fn unquoted(text: Str) -> Str {
+  opened = text.strip_prefix(`"`) else return text
+  opened.strip_suffix(`"`) else text
+}
