@@ -1,0 +1,73 @@
+// Returns the phrase and the start of each fault that counts.
+fn faults(source: Str, line: [u8]) -> List<(Int, Int)> {
+  matcher = Matcher.of(catalog.parse(source)) else panic("the catalog is small")
+  matcher.faults_in(line).map(fault => (Int(fault.phrase), fault.start)).sorted()
+}
+
+const ecc = "critical: ECC error\nbenign: injected ECC error\nbenign: ECC error count: 0"
+
+expect faults(ecc, "an ECC error") == [(0, 3)]
+expect faults(ecc, "an ecc error") == []
+expect faults(ecc, "injected ECC error") == []
+expect faults(ecc, "ECC error count: 0") == []
+expect faults(ecc, "injected  ECC error") == [(0, 10)]
+expect faults(ecc, concat([[0xff, 0], "ECC error"])) == [(0, 2)]
+
+test "a context excuses only the match that's inside it" {
+  expect faults(ecc, "injected ECC error, ECC error") == [(0, 20)]
+  expect faults(ecc, "ECC error, injected ECC error") == [(0, 0)]
+}
+
+test "a match that sticks out of a context counts" {
+  expect faults("info: aa\nbenign: baa", "baaa") == [(0, 2)]
+  expect faults("info: aa\nbenign: aab", "aaab") == [(0, 0)]
+}
+
+test "a context excuses only its own phrase" {
+  expect faults("info: ECC\nbenign: no ECC error\ninfo: error", "no ECC error") == [(1, 7)]
+}
+
+test "one text can be a phrase and the context of others" {
+  expect faults("info: a\nbenign: ab\ninfo: b\nbenign: ab\ninfo: ab", "ab") == [(2, 0)]
+}
+
+// With only two letters, matches often overlap and nest.
+type Letter = a | b
+type Word = List<Letter> where it.size <= 2
+data Entry { first: Letter, rest: Word, around: List<(Word, Word)> }
+
+fn spelled(letters: [Letter]) -> Text { letters.map(letter => letter.name).join("") }
+
+fn starts_of(text: Str, line: Str) -> List<Int> {
+  var starts = List<Int>()
+  for at in 0..line.size {
+    if line.bytes[at..].starts_with(text) { starts.push(at) }
+  }
+
+  starts
+}
+
+test "agrees with trying each text at each position" (entries: List<Entry>, letters: List<Letter>) {
+  line = spelled(letters)
+  phrases = entries.map(entry => {
+    text = spelled([entry.first]) + spelled(entry.rest)
+    benign = entry.around.map(((before, after)) => spelled(before) + text + spelled(after))
+    Phrase { text, severity: :info, benign }
+  })
+
+  var expected = List<(Int, Int, Int)>()
+  for id, phrase in phrases {
+    for start in starts_of(phrase.text, line) {
+      end = start + phrase.text.size
+      is_inside = phrase.benign.any(context => {
+        starts_of(context, line).any(at => at <= start and end <= at + context.size)
+      })
+
+      if not is_inside { expected.push((id, start, end)) }
+    }
+  }
+
+  matcher = Matcher.of(phrases) else panic("the catalog is small")
+  found = matcher.faults_in(line).map(fault => (Int(fault.phrase), fault.start, fault.end))
+  expect found.sorted() == expected
+}
