@@ -1,0 +1,56 @@
+// Returns the start and the count of each finding, for one phrase and a window of a minute.
+fn collapsed(times: [Duration]) -> List<(Duration, Int)> {
+  var tally = Tally(1m)
+  for index, at in times { tally.add(0, at, index + 1) }
+  tally.findings().map(finding => (finding.start, finding.count))
+}
+
+expect collapsed([]) == []
+expect collapsed([5s, 5s, 5s]) == [(5s, 3)]
+
+test "a repeat that's exactly a window later starts a new finding" {
+  expect collapsed([50s, 110s - 1us]) == [(50s, 2)]
+  expect collapsed([50s, 110s]) == [(50s, 1), (110s, 1)]
+}
+
+test "repeats don't extend the window" {
+  expect collapsed([0s, 40s, 80s, 120s, 160s]) == [(0s, 2), (80s, 2), (160s, 1)]
+}
+
+test "findings stay a window apart when the clock goes back" {
+  expect collapsed([0s, 10m, 30s]) == [(0s, 2), (10m, 1)]
+  expect collapsed([10s, -10s, -50s]) == [(10s, 2), (-50s, 1)]
+  expect collapsed([100s, 0s, 50s]) == [(100s, 1), (0s, 2)]
+}
+
+test "a time far in the future doesn't swallow the matches after it" {
+  far = 24h * 365 * 7000
+  expect collapsed([0s, far, 2m, 4m]) == [(0s, 1), (far, 1), (2m, 1), (4m, 1)]
+}
+
+type FewPhrases = Int where 0 <= it <= 2
+type Seconds = Int where -30 <= it <= 30
+type WindowSeconds = Int where 1 <= it <= 12
+
+test "agrees with searching a plain list" (
+  matches: List<(FewPhrases, Seconds)>,
+  seconds: WindowSeconds,
+) {
+  window = 1s * seconds
+  var tally = Tally(window), model = List<Finding>()
+  for index, (phrase, second) in matches {
+    at = 1s * second
+    tally.add(phrase, at, index + 1)
+
+    near = model.filter(other => other.phrase == phrase and at - window < other.start < at + window)
+    if near.min_by(other => other.start) is some(earliest) {
+      for edit other in model {
+        if other == earliest { other.count += 1 }
+      }
+    } else {
+      model.push(Finding { phrase, start: at, line_number: index + 1, count: 1 })
+    }
+  }
+
+  expect tally.findings() == model
+}
