@@ -1,5 +1,6 @@
 // Reads one board's log a line at a time, and gives the board its verdict.
 import ./catalog { Phrase, Severity }
+import ./evidence
 import ./findings { Finding, Tally, Window }
 import ./matcher { Matcher }
 import ./stamps
@@ -34,7 +35,14 @@ pub fn Scan.add_line(edit self, search: Matcher, line: [u8]) {
     @elapsed = stamp - first
   }
 
-  for fault in search.faults_in(line) { @tally.add(fault.phrase, @elapsed, @line_count) }
+  for fault in search.faults_in(line) {
+    @tally.add(
+      fault.phrase,
+      @elapsed,
+      @line_count,
+      () => evidence.quote(line, fault.start, fault.end),
+    )
+  }
 }
 
 pub fn Scan.finish(self) -> Board {

@@ -1,7 +1,7 @@
 // Returns the start and the count of each finding, for one phrase and a window of a minute.
 fn collapsed(times: [Duration]) -> List<(Duration, Int)> {
   var tally = Tally(1m)
-  for index, at in times { tally.add(0, at, index + 1) }
+  for index, at in times { tally.add(0, at, index + 1, () => "match {index}") }
   tally.findings().map(finding => (finding.start, finding.count))
 }
 
@@ -40,7 +40,7 @@ test "agrees with searching a plain list" (
   var tally = Tally(window), model = List<Finding>()
   for index, (phrase, second) in matches {
     at = 1s * second
-    tally.add(phrase, at, index + 1)
+    tally.add(phrase, at, index + 1, () => "match {index}")
 
     near = model.filter(other => other.phrase == phrase and at - window < other.start < at + window)
     if near.min_by(other => other.start) is some(earliest) {
@@ -48,7 +48,13 @@ test "agrees with searching a plain list" (
         if other == earliest { other.count += 1 }
       }
     } else {
-      model.push(Finding { phrase, start: at, line_number: index + 1, count: 1 })
+      model.push(Finding {
+        phrase,
+        start: at,
+        line_number: index + 1,
+        quote: "match {index}",
+        count: 1,
+      })
     }
   }
 

@@ -37,11 +37,15 @@ test "reports each board with its findings, worst first" with scenarios {
       critical  2027-01-06T08:02:00Z    2x  line 3  ECC error
       critical  2027-01-06T08:07:00.5Z  1x  line 5  ECC error
       warning   2027-01-06T08:00:00Z    1x  line 1  link down
+      > 3: 2027-01-06 08:02:00 ECC error on DIMM A1
+      > 1: 2027-01-06 08:00:00 link down
 
     WATCH flaky
       note: no timestamps, so all repeats collapse
       warning  -  2x  line 1  link down
       info     -  1x  line 2  reboot
+      > 1: link down
+      > 2: reboot
 
     WATCH silent
       note: the log is blank
@@ -114,7 +118,7 @@ test "needs a catalog and a log" with scenarios {
 test "a time at either end of the calendar is reported" with scenarios {
   with_tool(() => {
     write_file("odd", "0000-01-01T00:00:00+01:00 reboot\n9999-12-31T23:59:59-01:00 reboot")
-    expect run_command("-c faults odd").stdout.count("reboot") == 2
+    expect run_command("-c faults odd").stdout.count("1x") == 2
   })
 }
 

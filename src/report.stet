@@ -4,6 +4,7 @@ import time
 import unicode
 import ./board { Board, Verdict }
 import ./catalog { Phrase }
+import ./evidence
 import ./findings { Finding }
 
 // A log that couldn't be read to its end has a reason in place of a verdict.
@@ -50,9 +51,14 @@ fn details(log: Board, phrases: [Phrase]) -> Text {
   var text = ""
   if log.first_stamp is none { text.add("  note: no timestamps, so all repeats collapse\n") }
 
-  worst_first = log.findings.sorted_by(finding => Int(phrases[finding.phrase].severity))
+  worst_first = evidence.worst_first(log.findings, phrases)
   rows = worst_first.map(finding => finding_row(finding, phrases[finding.phrase], log.first_stamp))
   for row in unicode.format_table(rows, [:left, :left, :right]).lines() { text.add("  {row}\n") }
+
+  for finding in evidence.choose(log.findings, phrases) {
+    text.add("  > {finding.line_number}: {finding.quote}\n")
+  }
+
   text
 }
 
