@@ -5,6 +5,7 @@ import io
 import system
 import ./board { Board, Scan }
 import ./catalog { Phrase }
+import ./encodings { Encoding }
 import ./findings { Window }
 import ./matcher { Matcher }
 import ./report { Entry }
@@ -40,14 +41,22 @@ fn load_catalog(file: cli.File) -> (List<Phrase>, Matcher) {
 }
 
 fn scan_log(file: cli.File, search: Matcher, window: Window) -> Board {
-  var scan = Scan(window)
-  io.reader(file.path()).each_line(line => scan.add_line(search, line))
+  var reader = io.reader(file.path()), scan = Scan(window)
+  _ = reader.fill(encodings.head_size)
+  if encodings.detect(reader.buffered()) is some(encoding) { fail encoding }
+
+  reader.each_line(line => scan.add_line(search, line))
   scan.finish()
 }
 
 fn read_entry(file: cli.File, search: Matcher, window: Window) -> Entry {
   log = scan_log(file, search, window) catch e {
-    return Entry { name: file.text(), outcome: :unread("{e.unquoted()}") }
+    reason = match e {
+      io.Error(failure) => failure.unquoted()
+      Encoding(encoding) => "{file.text()}: is {encoding.label} data, so convert it to plain text"
+    }
+
+    return Entry { name: file.text(), outcome: :unread(reason) }
   }
 
   Entry { name: file.text(), outcome: :read(log) }

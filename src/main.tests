@@ -100,6 +100,22 @@ test "a log that can't be read gets no verdict, and the others still do" with sc
   })
 }
 
+test "a compressed log doesn't pass" with scenarios {
+  with_tool(() => {
+    write_file("old.gz", concat([[0x1f, 0x8b, 0x08], "rest"]))
+    run = run_command("-c faults old.gz")
+    expect run.exit_code == 2 and run.stdout.starts_with("ERROR old.gz\n")
+    expect run.stderr == "triage: old.gz: is gzip data, so convert it to plain text\n"
+  })
+}
+
+test "a byte-order mark doesn't hide the first timestamp" with scenarios {
+  with_tool(() => {
+    write_file("marked", "\u{feff}2027-01-06 08:00:00 reboot")
+    expect run_command("-c faults marked").stdout.contains("2027-01-06T08:00:00Z")
+  })
+}
+
 test "a bad catalog stops the run" with scenarios {
   with_tool(() => {
     expect run_command("-c gone good")
