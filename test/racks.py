@@ -1,0 +1,106 @@
+#!/usr/bin/env python3
+"""Runs the built program, $PROGRAM, on a day's logs from several racks, and on fault storms.
+
+It checks the four rules of SPEC.md on the printed report, against the faults that it planted.
+"""
+import collections
+import datetime
+import os
+import random
+import re
+import subprocess
+import sys
+import time
+
+BOARDS = int(sys.argv[1]) if len(sys.argv) > 1 else 200
+LINES = int(sys.argv[2]) if len(sys.argv) > 2 else 8640
+DAY = datetime.datetime(2027, 1, 6)
+FINDING = re.compile(r"  (critical|warning|info) +(\S+)Z +(\d+)x +line \d+ +(.*)")
+
+rng = random.Random(1)
+parts = ["EDAC", "nvme", "pcieport", "mce", "ipmi", "ixgbe", "thermal", "ACPI"]
+severities = {
+    f"{rng.choice(parts)}: fault {n:03}": rng.choice(["critical"] + ["warning"] * 4 + ["info"] * 5)
+    for n in range(800)
+}
+phrases = list(severities)
+
+
+def triage(what, logs, window):
+    """Returns the exit code, and each board's verdict and findings."""
+    began = time.monotonic()
+    run = subprocess.run(
+        [os.environ["PROGRAM"], "-c", "faults", "-w", f"{window}s", *logs],
+        capture_output=True, text=True, timeout=120,
+    )
+    megabytes = sum(map(os.path.getsize, logs)) / 1e6
+    print(f"{what}: {megabytes:.0f} MB in {time.monotonic() - began:.2f} s")
+    assert run.stderr == "", run.stderr
+
+    boards = {}
+    for section in run.stdout.split("\n\n")[:-1]:
+        heading, *rows = section.split("\n")
+        verdict, name = heading.split(" ")
+        findings = [found.groups() for found in map(FINDING.fullmatch, rows) if found]
+        assert bool(findings) <= sum(row.startswith("  > ") for row in rows) <= 5, name
+        boards[name] = verdict, findings
+    return run.returncode, boards
+
+
+def check(what, planted, window):
+    """Takes each log's count of unexcused matches for each phrase."""
+    code, boards = triage(what, list(planted), window)
+    assert boards.keys() == planted.keys()
+    for name, (verdict, findings) in boards.items():
+        counts, starts = collections.Counter(), collections.defaultdict(list)
+        for severity, start, count, phrase in findings:
+            assert severity == severities[phrase], (name, phrase)
+            counts[phrase] += int(count)
+            starts[phrase].append(datetime.datetime.fromisoformat(start))
+        assert counts == planted[name], name
+
+        for times in map(sorted, starts.values()):
+            assert all((b - a).total_seconds() >= window for a, b in zip(times, times[1:])), name
+
+        seen = {severities[phrase] for phrase in counts}
+        assert verdict == ("FAIL" if "critical" in seen else "WATCH" if "warning" in seen else "PASS")
+    assert code == any(verdict == "FAIL" for verdict, _ in boards.values())
+
+
+def stamp(second):
+    return f"[{DAY + datetime.timedelta(seconds=second)}]"
+
+
+def write(name, text):
+    with open(name, "w", newline="") as file:
+        file.write(text)
+
+
+write("faults", "".join(
+    f"{severity}: {phrase}\nbenign: injected {phrase}\nbenign: {phrase} (expected)\n"
+    for phrase, severity in severities.items()
+))
+
+stamps = [stamp(n * 86400 // LINES) for n in range(LINES)]
+chatter = [f"{at} {rng.choice(parts)}: stress pass {n} done, no faults" for n, at in enumerate(stamps)]
+planted = {}
+for board in range(BOARDS):
+    lines, counts = list(chatter), collections.Counter()
+    for phrase in rng.sample(phrases, rng.randrange(4)):
+        for at in rng.sample(range(LINES), rng.randrange(1, 400)):
+            form = rng.choice(["{}", "injected {}", "{} (expected)"])
+            lines[at] += "; " + form.format(phrase)
+            if form == "{}":
+                counts[phrase] += 1
+    if board % 5 == 0:  # The clock jumps back and forth.
+        rng.shuffle(lines)
+    write(f"board{board}.log", "\r\n".join(lines))
+    planted[f"board{board}.log"] = counts
+check("racks", planted, 300)
+
+noisy = phrases[0]
+write("backward.log", "".join(f"{stamp(-n)} {noisy}\n" * 10 for n in range(86400)))
+check("a storm with a clock that runs backward", {"backward.log": {noisy: 864000}}, 1)
+
+write("one-line.log", stamp(0) + f" {noisy} injected {noisy}" * 500000)
+check("a storm on one line", {"one-line.log": {noisy: 500000}}, 300)
