@@ -4,24 +4,56 @@ import ./catalog { PhraseId }
 // The bytes from `start` up to `end` of a line, where a phrase or one of its contexts was found.
 pub data Match { phrase: PhraseId, start: Int, end: Int }
 
-// Returns the faults that don't lie wholly inside a context of their own phrase. Both lists have to
-// be in the order of their ends.
+pub spec fn is_excused(fault: Match, contexts: [Match]) -> Bool {
+  any context in contexts {
+    context.phrase == fault.phrase and context.start <= fault.start and fault.end <= context.end
+  }
+}
+
+fn is_in_order(matches: [Match]) -> Bool {
+  every i in 1..matches.size { matches[i - 1].end <= matches[i].end }
+}
+
+// Returns the faults that don't lie wholly inside a context of their own phrase.
 pub fn unexcused(faults: [Match], contexts: [Match]) -> List<Match> {
+  require is_in_order(faults), is_in_order(contexts)
+  claim result == faults.filter(fault => not is_excused(fault, contexts))
+
   // Going backward through the line keeps this linear, however many matches it has. `earliest` has
   // each phrase's first start among contexts[ahead..], which are those that end with the fault or
   // after it.
   var earliest = Map<PhraseId, Int>(), ahead = contexts.size, kept = List<Match>()
-  for fault in reverse faults {
+  for at, fault in reverse faults {
+    invariant kept.reversed() == faults[at..].filter(each => not is_excused(each, contexts))
+    invariant if at > 0 {
+      every i in ahead..contexts.size { contexts[i].end >= faults[at - 1].end }
+    }
+
+    invariant has_earliest_starts(earliest, contexts, ahead)
+
     while ahead > 0 and contexts[ahead - 1].end >= fault.end {
+      invariant every i in ahead..contexts.size { contexts[i].end >= fault.end }
+      invariant has_earliest_starts(earliest, contexts, ahead)
+
       ahead -= 1
       context = contexts[ahead]
       earliest[context.phrase] = min(earliest.get(context.phrase) else context.start, context.start)
     }
 
-    is_excused = earliest.get(fault.phrase) is some(start) and start <= fault.start
-    if not is_excused { kept.push(fault) }
+    is_inside = earliest.get(fault.phrase) is some(start) and start <= fault.start
+    if not is_inside { kept.push(fault) }
   }
 
   kept.reverse()
   kept
+}
+
+spec fn has_earliest_starts(earliest: Map<PhraseId, Int>, contexts: [Match], from: Int) -> Bool {
+  0 <= from <= contexts.size
+    and (every i in from..contexts.size {
+      earliest.get(contexts[i].phrase) is some(start) and start <= contexts[i].start
+    })
+    and (every phrase, start in earliest {
+      any i in from..contexts.size { contexts[i].phrase == phrase and contexts[i].start == start }
+    })
 }
