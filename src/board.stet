@@ -1,5 +1,5 @@
 // Reads one board's log a line at a time, and gives the board its verdict.
-import ./catalog { Phrase, Severity }
+import ./catalog { Phrase, PhraseId, Severity }
 import ./evidence
 import ./findings { Finding, Tally, Window }
 import ./matcher { Matcher }
@@ -24,9 +24,23 @@ pub type Scan {
   is_blank: Bool = true,
 }
 
-pub fn Scan.new(window: Window) -> Scan { Scan { tally: Tally(window) } }
+pub spec fn Scan.window(self) -> Window { @tally.window }
+
+pub fn Scan.new(window: Window) -> Scan {
+  claim result.window() == window
+  claim every phrase: PhraseId { result.tally.counted(phrase) == 0 }
+
+  Scan { tally: Tally(window) }
+}
 
 pub fn Scan.add_line(edit self, search: Matcher, line: [u8]) {
+  claim @window() == (old self).window()
+  claim every phrase: PhraseId {
+    @tally.counted(phrase)
+      == (old self).tally.counted(phrase)
+        + search.faults_in(line).count(fault => fault.phrase == phrase)
+  }
+
   @line_count += 1
   if @is_blank { @is_blank = line.all(byte => byte <= ' ') }
   if stamps.time_of(line) is some(stamp) {
@@ -35,7 +49,14 @@ pub fn Scan.add_line(edit self, search: Matcher, line: [u8]) {
     @elapsed = stamp - first
   }
 
-  for fault in search.faults_in(line) {
+  faults = search.faults_in(line)
+  for index, fault in faults {
+    invariant @window() == (old self).window()
+    invariant every phrase: PhraseId {
+      @tally.counted(phrase)
+        == (old self).tally.counted(phrase) + faults[..index].count(each => each.phrase == phrase)
+    }
+
     @tally.add(
       fault.phrase,
       @elapsed,
@@ -46,6 +67,11 @@ pub fn Scan.add_line(edit self, search: Matcher, line: [u8]) {
 }
 
 pub fn Scan.finish(self) -> Board {
+  claim findings.are_spaced(result.findings, @window())
+  claim every phrase: PhraseId {
+    findings.total(result.findings, phrase) == @tally.counted(phrase)
+  }
+
   Board { findings: @tally.findings(), first_stamp: @first_stamp, is_blank: @is_blank }
 }
 

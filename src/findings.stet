@@ -12,30 +12,98 @@ pub data Finding { phrase: PhraseId, start: Duration, line_number: Int, quote: T
 data Key { phrase: PhraseId, slot: Int }
 
 // One board's findings so far.
-pub type Tally { window: Window, by_key: Map<Key, Finding> }
+pub type Tally { pub readonly window: Window, by_key: Map<Key, Finding> }
+  claim every key, finding in @by_key {
+    finding.count >= 1
+      and key.phrase == finding.phrase
+      and key.slot == slot_of(finding.start, @window)
+  }
+  claim every key, finding in @by_key {
+    every other_key, other in @by_key { key == other_key or are_apart(finding, other, @window) }
+  }
 
-pub fn Tally.new(window: Window) -> Tally { Tally { window, by_key: Map() } }
+spec fn is_near(a: Duration, b: Duration, window: Window) -> Bool {
+  -window.micros() < a.micros() - b.micros() < window.micros()
+}
+
+spec fn are_apart(a: Finding, b: Finding, window: Window) -> Bool {
+  a.phrase != b.phrase or not is_near(a.start, b.start, window)
+}
+
+// Any two findings for the same phrase start at least a window apart.
+pub spec fn are_spaced(found: [Finding], window: Window) -> Bool {
+  every i in 0..found.size {
+    every j in 0..i { are_apart(found[i], found[j], window) }
+  }
+}
+
+// The counts on a phrase's findings, added up.
+pub spec fn total(found: [Finding], phrase: PhraseId) -> Int {
+  found.sum(finding => if finding.phrase == phrase { finding.count } else { 0 })
+}
+
+pub spec fn Tally.counted(self, phrase: PhraseId) -> Int { total(@by_key.values(), phrase) }
+
+pub fn Tally.new(window: Window) -> Tally {
+  claim result.window == window
+  claim every phrase: PhraseId { result.counted(phrase) == 0 }
+
+  Tally { window, by_key: Map() }
+}
 
 // Counts a match in the earliest finding of its phrase that starts less than a window from it, or
 // else starts a finding with it. Only then is `quote` called.
 pub fn Tally.add(edit self, phrase: PhraseId, at: Duration, line_number: Int, quote: fn() -> Text) {
-  slot = at.micros().floor_div(@window.micros())
-  for nearby in slot - 1..slot + 2 {
-    edit finding = @by_key.get(Key { phrase, slot: nearby }) else continue
-    if (at - finding.start).abs() < @window {
-      finding.count += 1
-      return
+  claim @window == old @window
+  claim every each: PhraseId {
+    @counted(each) == (old self).counted(each) + if each == phrase { 1 } else { 0 }
+  }
+
+  if @key_near(phrase, at) is some(key) {
+    @by_key[key].count += 1
+  } else {
+    key = Key { phrase, slot: slot_of(at, @window) }
+    @by_key[key] = Finding { phrase, start: at, line_number, quote: quote(), count: 1 }
+  }
+}
+
+// Looks up the earliest finding of the phrase that starts less than a window from `at`.
+fn Tally.key_near(self, phrase: PhraseId, at: Duration) -> Key? {
+  claim if result is some(key) {
+    key.phrase == phrase and @by_key.has(key) and is_near(@by_key[key].start, at, @window)
+  } else {
+    not @by_key.has(Key { phrase, slot: slot_of(at, @window) }) and every _, finding in @by_key {
+      finding.phrase != phrase or not is_near(finding.start, at, @window)
     }
   }
 
-  @by_key[Key { phrase, slot }] = Finding {
-    phrase,
-    start: at,
-    line_number,
-    quote: quote(),
-    count: 1,
+  proof near_times_have_near_slots(at, @window)
+  slot = slot_of(at, @window)
+  for nearby in [slot - 1, slot, slot + 1] {
+    key = Key { phrase, slot: nearby }
+    if @by_key.get(key) is some(finding) and (at - finding.start).abs() < @window { return key }
+  }
+
+  none
+}
+
+fn slot_of(at: Duration, window: Window) -> Int { at.micros().floor_div(window.micros()) }
+
+proof fn near_times_have_near_slots(at: Duration, window: Window) {
+  claim every other: Duration {
+    if is_near(other, at, window) { -1 <= slot_of(other, window) - slot_of(at, window) <= 1 }
+  }
+
+  claim every other: Duration {
+    if slot_of(other, window) == slot_of(at, window) { is_near(other, at, window) }
   }
 }
 
 // Returns the findings in the order that they began in the log.
-pub fn Tally.findings(self) -> List<Finding> { @by_key.values() }
+pub fn Tally.findings(self) -> List<Finding> {
+  claim are_spaced(result, @window)
+  claim result.all(finding => finding.count >= 1)
+  claim every phrase: PhraseId { total(result, phrase) == @counted(phrase) }
+
+  @by_key.values()
+}

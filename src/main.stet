@@ -41,6 +41,8 @@ fn load_catalog(file: cli.File) -> (List<Phrase>, Matcher) {
 }
 
 fn scan_log(file: cli.File, search: Matcher, window: Window) -> Board {
+  claim if succeeds { findings.are_spaced(result.findings, window) }
+
   var reader = io.reader(file.path()), scan = Scan(window)
   _ = reader.fill(encodings.head_size)
   if encodings.detect(reader.buffered()) is some(encoding) { fail encoding }
