@@ -76,6 +76,14 @@ pub fn Scan.finish(self) -> Board {
 }
 
 pub fn Board.verdict(self, phrases: [Phrase]) -> Verdict {
+  require @findings.all(finding => finding.phrase < phrases.size)
+  claim (result == :failed)
+    == any finding in @findings { phrases[finding.phrase].severity == :critical }
+
+  // A board that's silent, or that showed anything worse than information, never passes.
+  claim (result == :passed)
+    == (not @is_blank and every finding in @findings { phrases[finding.phrase].severity == :info })
+
   if @has_finding(phrases, :critical) { return :failed }
   if @has_finding(phrases, :warning) or @is_blank { :watched } else { :passed }
 }

@@ -16,6 +16,9 @@ pub fn worst_first(found: [Finding], phrases: [Phrase]) -> List<Finding> {
 // Chooses each phrase's first finding, worst first, so that one noisy phrase can't crowd out the
 // others.
 pub fn choose(found: [Finding], phrases: [Phrase]) -> List<Finding> {
+  claim result.size <= 5
+  claim result.all(finding => found.has(finding))
+
   var chosen = List<Finding>(), seen = Set<PhraseId>()
   for finding in worst_first(found, phrases) {
     if chosen.size == max_lines { break }

@@ -42,6 +42,7 @@ fn load_catalog(file: cli.File) -> (List<Phrase>, Matcher) {
 
 fn scan_log(file: cli.File, search: Matcher, window: Window) -> Board {
   claim if succeeds { findings.are_spaced(result.findings, window) }
+  claim if succeeds { io.Reader.each_line returned _ }
 
   var reader = io.reader(file.path()), scan = Scan(window)
   _ = reader.fill(encodings.head_size)
@@ -52,6 +53,9 @@ fn scan_log(file: cli.File, search: Matcher, window: Window) -> Board {
 }
 
 fn read_entry(file: cli.File, search: Matcher, window: Window) -> Entry {
+  // A log gets a verdict only if it was read to its end.
+  claim if result.outcome is :read(_) { scan_log returned _ }
+
   log = scan_log(file, search, window) catch e {
     reason = match e {
       io.Error(failure) => failure.unquoted()
