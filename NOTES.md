@@ -19,3 +19,21 @@
    to the number of matches that weren't ignored.
 4. A board fails exactly when at least one critical finding is reported for it.
 5. A board whose log couldn't be read never gets a verdict, and doesn't keep the others from theirs.
+
+## Other rules
+- A board is named by its log's path as it was given. A path that's given twice is read once, but
+  two spellings of one path are two boards.
+- A line ends at LF or CR LF, and not at a lone CR. Its bytes are searched as they are, so a color
+  code in the middle of a phrase hides it.
+- Every position where a phrase occurs is a match, even inside a word or overlapping another match.
+- A match joins the earliest finding of its phrase that starts less than a window before or after
+  it. Repeats don't extend the window, and a match exactly a window later starts a new finding.
+- The report lists unread logs, and then the boards that fail, are on watch and pass, each in the
+  order given. A board's findings go by severity, and then by their place in the log.
+- The evidence is each phrase's first match, worst first, with up to 100 bytes on each side.
+  Control characters and invalid bytes are shown as U+FFFD, and a tab as a space.
+- A log that's compressed (gzip, bzip2, xz or zstd), or is UTF-16 with a byte-order mark, counts as
+  unread. So does a folder.
+- A log that's still growing is read as far as it went when it was opened.
+- A catalog is refused if it's empty, repeats a phrase or has a context that lacks its phrase.
+- The window has to be longer than zero.

@@ -1,0 +1,9 @@
+# Memory
+critical: Uncorrectable ECC error
+  benign: EINJ test: Uncorrectable ECC error
+warning: Corrected ECC error
+
+# Network and power
+warning: Link is Down
+  benign: Link is Down (loopback test)
+info: Power cycle
