@@ -33,6 +33,10 @@ expect_exit 2 "$PROGRAM" -c faults rack bad.log
 expect_text out 'ERROR rack'
 expect_text out 'FAIL bad.log'
 
+# A pipe has no size, and here a fault arrives in two pieces.
+(printf 'boot\000\nECC '; sleep 1; printf 'error') | expect_exit 1 "$PROGRAM" -c faults /dev/stdin
+expect_text out '1x  line 2  ECC error'
+
 if [ -w /dev/full ]; then
   expect_exit 3 sh -c '"$PROGRAM" -c faults good.log > /dev/full'
 fi
