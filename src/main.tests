@@ -110,6 +110,25 @@ test "a compressed log doesn't pass" with scenarios {
   })
 }
 
+test "a board's name can't forge a line of the report, or drive the terminal" with scenarios {
+  name = "a\nPASS\u{1b}[2J"
+  (label, contents) = each(
+    ("PASS", concat(["all is well"])),
+    ("FAIL", concat(["ECC error"])),
+    ("ERROR", concat([[0x1f, 0x8b, 0x08]])),
+  )
+
+  with_tool(() => {
+    write_file(name, contents)
+    run = run_command("-c faults '{name}' '{name}.gone'")
+    expect run.stdout.contains("{label} a\u{fffd}PASS\u{fffd}[2J\n")
+    expect run.stdout.contains("ERROR a\u{fffd}PASS\u{fffd}[2J.gone\n")
+
+    printed = run.stdout + run.stderr
+    expect not printed.contains("a\nPASS") and not printed.has(0x1b)
+  })
+}
+
 test "a byte-order mark doesn't hide the first timestamp" with scenarios {
   with_tool(() => {
     write_file("marked", "\u{feff}2027-01-06 08:00:00 reboot")

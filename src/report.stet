@@ -23,7 +23,7 @@ pub fn render(entries: [Entry], phrases: [Phrase]) -> Text {
   var text = "", totals = List<Text>()
   for entry in entries {
     :unread(reason) = entry.outcome else continue
-    text.add(heading("ERROR", entry.name) + "  {reason}\n\n")
+    text.add(heading("ERROR", entry.name) + "  {printf.replace_control_chars(reason)}\n\n")
   }
 
   for verdict in Verdict.all {
