@@ -129,6 +129,24 @@ test "a board's name can't forge a line of the report, or drive the terminal" wi
   })
 }
 
+test "a blank log's findings are reported" with scenarios {
+  stdout = """
+    FAIL bell
+      note: the log is blank
+      critical  -  1x  line 1  \u{fffd}
+      > 1: \u{fffd}
+
+    1 board: 1 fail, 0 watch, 0 pass
+
+    """
+
+  with_tool(() => {
+    write_file("faults", "critical: \u{7}")
+    write_file("bell", "\u{7}\n")
+    expect run_command("-c faults bell") == CommandResult { exit_code: 1, stdout }
+  })
+}
+
 test "a byte-order mark doesn't hide the first timestamp" with scenarios {
   with_tool(() => {
     write_file("marked", "\u{feff}2027-01-06 08:00:00 reboot")

@@ -46,10 +46,12 @@ pub fn render(entries: [Entry], phrases: [Phrase]) -> Text {
 fn heading(label: Str, name: Str) -> Text { "{label} {printf.replace_control_chars(name)}\n" }
 
 fn details(log: Board, phrases: [Phrase]) -> Text {
-  if log.is_blank { return "  note: the log is blank\n" }
-
   var text = ""
-  if log.first_stamp is none { text.add("  note: no timestamps, so all repeats collapse\n") }
+  if log.is_blank {
+    text.add("  note: the log is blank\n")
+  } else if log.first_stamp is none {
+    text.add("  note: no timestamps, so all repeats collapse\n")
+  }
 
   worst_first = evidence.worst_first(log.findings, phrases)
   rows = worst_first.map(finding => finding_row(finding, phrases[finding.phrase], log.first_stamp))
