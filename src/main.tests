@@ -176,6 +176,14 @@ test "a time at either end of the calendar is reported" with scenarios {
   })
 }
 
+test "two times beyond the calendar aren't reported as two findings with one start" with scenarios {
+  (stamp, sign) = each(("0000-01-01T00:00:00", "+"), ("9999-12-31T23:59:59", "-"))
+  with_tool(() => {
+    write_file("odd", "{stamp}{sign}01:00 reboot\n{stamp}{sign}03:00 reboot")
+    expect run_command("-c faults odd").stdout.contains("Z  2x  line 1  reboot\n  > 1: ")
+  })
+}
+
 test "a reader that goes away ends the tool with 141" with scenarios {
   with_tool(() => {
     process = start_command("-c faults good")

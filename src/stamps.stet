@@ -5,16 +5,26 @@ import time
 const lead_in = ascii_set_where(byte => byte is 0 | '\t' | '\r' | ' ' | '[')
 const digits = ascii_set("0123456789")
 
+// The years 0 to 9999, which are all that the report can print.
+const earliest = Moment.from_seconds(-62_167_219_200)
+const latest = Moment.from_seconds(253_402_300_800) - 1us
+
 // Returns the time that the line begins with, such as `2027-01-06T08:00:00.25+01:00` or
 // `[2027-01-06 07:00:00]`. A time without an offset is taken to be in UTC.
 pub fn time_of(line: [u8]) -> Moment? {
+  claim if result is some(moment) { earliest <= moment <= latest }
+
   stamp = line[line.skip(0, lead_in)..]
   if stamp.size < 19 or stamp[10] is not 'T' | ' ' { return none }
 
   date = try time.Date.parse(stamp[..10])
   clock = try time.TimeOfDay.parse(stamp[11..19])
   (fraction, rest) = cut_fraction(stamp[19..])
-  date.at(clock) + fraction - (utc_offset(rest) else 0s)
+  moment = date.at(clock) + fraction - (utc_offset(rest) else 0s)
+
+  // An offset can move a time out of those years. Two such findings would be printed with the same
+  // start, so they have to collapse as if they had it.
+  min(max(moment, earliest), latest)
 }
 
 // Splits off a leading fraction of a second, such as `.25`, and drops what's below a microsecond.
@@ -33,6 +43,8 @@ fn cut_fraction(text: [u8]) -> (Duration, [u8]) {
 
 // Reads a leading offset such as `+01:00`, `-0800` or `+01`.
 fn utc_offset(text: [u8]) -> Duration? {
+  claim if result is some(offset) { -24h < offset < 24h }
+
   [sign, ..] = text else return none
   if sign is not '+' | '-' { return none }
 

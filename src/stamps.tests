@@ -19,6 +19,21 @@ test "reads the usual ways to write one time" {
 expect in_utc("2027-01-06 08:00:00,25 boot") == "2027-01-06T08:00:00.250Z"
 expect in_utc("2027-01-06T08:00:00.123456789Z") == "2027-01-06T08:00:00.123456Z"
 
+expect in_utc("2027-01-06T08:00:00+23:59") == "2027-01-05T08:01:00.000Z"
+expect in_utc("2027-01-06T08:00:00-23:59") == "2027-01-07T07:59:00.000Z"
+
+test "an offset that no clock has is ignored" {
+  offset = each("99:99", "24:00", "24", "00:60", "0160", "1", "1:00", "ab:cd", "+1:00", "")
+  expect in_utc("2027-01-06T08:00:00{each("+", "-")}{offset} boot") == "2027-01-06T08:00:00.000Z"
+}
+
+test "a time beyond the calendar counts as the nearest one in it" {
+  expect time_of("0000-01-01T00:00:00+01:00") == time.parse("0000-01-01T00:00:00Z")
+  expect time_of("9999-12-31T23:59:59-01:00") == time_of("9999-12-31T23:59:59.999999Z")
+  expect in_utc("0000-01-01T00:00:00.000001Z") == "0000-01-01T00:00:00.000001Z"
+  expect in_utc("9999-12-31T23:59:59.999999Z") == "9999-12-31T23:59:59.999999Z"
+}
+
 test "finds no time in other lines" {
   line = each(
     "",
