@@ -4,7 +4,7 @@ import cores
 import io
 import system
 import ./board { Board, Scan }
-import ./catalog { Phrase }
+import ./catalog
 import ./encodings { Encoding }
 import ./findings { Window }
 import ./matcher { Matcher }
@@ -29,15 +29,13 @@ const exit_output_lost: u8 = 3
 
 type BadCatalog { message: Text }
 
-fn load_catalog(file: cli.File) -> (List<Phrase>, Matcher) {
+fn load_catalog(file: cli.File) -> Matcher {
   source = io.read_text(file.path()) catch e { fail BadCatalog { message: "{e.unquoted()}" } }
   phrases = catalog.parse(source) catch e {
     fail BadCatalog { message: "{file.text()}: {e.message()}" }
   }
 
-  search = Matcher.of(phrases)
-    else fail BadCatalog { message: "{file.text()}: too large to search" }
-  (phrases, search)
+  Matcher.of(phrases) else fail BadCatalog { message: "{file.text()}: too large to search" }
 }
 
 fn scan_log(file: cli.File, search: Matcher, window: Window) -> Board {
@@ -80,9 +78,8 @@ fn complain(exit_code: u8, message: Str) -> u8 {
 
 fn main() -> u8 {
   options = cli.read<Options>("triage") catch e { return cli.report(e) }
-  (phrases, search) = load_catalog(options.catalog) catch e {
-    return complain(exit_bad_input, e.message)
-  }
+  search = load_catalog(options.catalog) catch e { return complain(exit_bad_input, e.message) }
+  phrases = search.phrases
 
   entries = cores.map(without_repeats(options.logs), log => read_entry(log, search, options.window))
   io.with_stdout(print => print(report.render(entries, phrases))) catch e {

@@ -34,33 +34,28 @@ test "one text can be a phrase and the context of others" {
 // With only two letters, matches often overlap and nest.
 type Letter = a | b
 type Word = List<Letter> where it.size <= 2
+type Run = List<Letter> where it.size <= 8
+type FewPieces = List<(Run, u8)> where it.size <= 4
 data Entry { first: Letter, rest: Word, around: List<(Word, Word)> }
 
 fn spelled(letters: [Letter]) -> Text { letters.map(letter => letter.name).join("") }
 
-fn starts_of(text: Str, line: Str) -> List<Int> {
+fn positions_of(text: Str, line: [u8]) -> List<Int> {
   var starts = List<Int>()
   for at in 0..line.size {
-    if line.bytes[at..].starts_with(text) { starts.push(at) }
+    if line[at..].starts_with(text) { starts.push(at) }
   }
 
   starts
 }
 
-test "agrees with trying each text at each position" (entries: List<Entry>, letters: List<Letter>) {
-  line = spelled(letters)
-  phrases = entries.map(entry => {
-    text = spelled([entry.first]) + spelled(entry.rest)
-    benign = entry.around.map(((before, after)) => spelled(before) + text + spelled(after))
-    Phrase { text, severity: :info, benign }
-  })
-
+fn check_against_plain_search(phrases: [Phrase], line: [u8]) {
   var expected = List<(Int, Int, Int)>()
   for id, phrase in phrases {
-    for start in starts_of(phrase.text, line) {
+    for start in positions_of(phrase.text, line) {
       end = start + phrase.text.size
       is_inside = phrase.benign.any(context => {
-        starts_of(context, line).any(at => at <= start and end <= at + context.size)
+        positions_of(context, line).any(at => at <= start and end <= at + context.size)
       })
 
       if not is_inside { expected.push((id, start, end)) }
@@ -70,4 +65,30 @@ test "agrees with trying each text at each position" (entries: List<Entry>, lett
   matcher = Matcher.of(phrases) else panic("the catalog is small")
   found = matcher.faults_in(line).map(fault => (Int(fault.phrase), fault.start, fault.end))
   expect found.sorted() == expected
+}
+
+test "agrees with trying each text at each position" (entries: List<Entry>, letters: List<Letter>) {
+  phrases = entries.map(entry => {
+    text = spelled([entry.first]) + spelled(entry.rest)
+    benign = entry.around.map(((before, after)) => spelled(before) + text + spelled(after))
+    Phrase { text, severity: :info, benign }
+  })
+
+  check_against_plain_search(phrases, spelled(letters))
+}
+
+// The searcher builds an extra table when it has more than 64 needles.
+test "a large catalog agrees too, with any bytes between its matches" (pieces: FewPieces) {
+  phrases = List.filled_by(40, n => {
+    text = (n + 16).to_radix(2, 0).replace("0", "a").replace("1", "b")
+    Phrase { text, severity: :info, benign: ["a{text}A"] }
+  })
+
+  line = pieces.flat_map(((letters, noise)) => concat([
+    spelled(letters),
+    [noise],
+    spelled(letters),
+    "A",
+  ]))
+  check_against_plain_search(phrases, line)
 }
