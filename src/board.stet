@@ -14,6 +14,26 @@ pub table Verdict | label: Str {
 // What a whole log showed. The findings' starts count from `first_stamp`.
 pub data Board { findings: List<Finding>, first_stamp: Moment?, is_blank: Bool }
 
+// The counts add up to the matches in the lines that aren't excused, and blank means blank.
+pub spec fn Board.accounts_for(self, lines: [List<u8>], search: Matcher) -> Bool {
+  @is_blank == are_blank(lines)
+    and if search.is_search_exact() {
+      every id, phrase in search.phrases {
+        findings.total(@findings, id) == count_in(lines, phrase)
+      }
+    }
+}
+
+spec fn count_in(lines: [List<u8>], phrase: Phrase) -> Int {
+  lines.sum(line => matcher.unexcused_starts(phrase, line).size)
+}
+
+spec fn are_blank(lines: [List<u8>]) -> Bool {
+  every line in lines {
+    every byte in line { byte <= ' ' }
+  }
+}
+
 // A log that's being read. `elapsed` is the time from its first timestamp to its latest, so a line
 // without one takes the time of the one before it, or else of the first.
 pub type Scan {
@@ -22,11 +42,21 @@ pub type Scan {
   first_stamp: Moment? = none,
   elapsed: Duration = 0s,
   is_blank: Bool = true,
+  pub readonly lines: ProofOnly<List<List<u8>>> = proof_only([]),
 }
 
 pub spec fn Scan.window(self) -> Window { @tally.window }
 
+pub spec fn Scan.accounts_for_its_lines(self, search: Matcher) -> Bool {
+  opaque
+  @is_blank == are_blank(@lines)
+    and if search.is_search_exact() {
+      every id, phrase in search.phrases { @tally.counted(id) == count_in(@lines, phrase) }
+    }
+}
+
 pub fn Scan.new(window: Window) -> Scan {
+  claim result.is_blank and result.lines.is_empty()
   claim result.window() == window
   claim every phrase: PhraseId { result.tally.counted(phrase) == 0 }
 
@@ -41,6 +71,10 @@ pub fn Scan.add_line(edit self, search: Matcher, line: [u8]) {
         + search.faults_in(line).count(fault => fault.phrase == phrase)
   }
 
+  claim @lines == old @lines + [line]
+  claim if (old self).accounts_for_its_lines(search) { @accounts_for_its_lines(search) }
+
+  @lines = proof_only(@lines + [line])
   @line_count += 1
   if @is_blank { @is_blank = line.all(byte => byte <= ' ') }
   if stamps.time_of(line) is some(stamp) {
@@ -68,6 +102,7 @@ pub fn Scan.add_line(edit self, search: Matcher, line: [u8]) {
 
 pub fn Scan.finish(self) -> Board {
   claim findings.are_spaced(result.findings, @window())
+  claim result.is_blank == @is_blank
   claim every phrase: PhraseId {
     findings.total(result.findings, phrase) == @tally.counted(phrase)
   }

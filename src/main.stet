@@ -3,10 +3,10 @@ import cli
 import cores
 import io
 import system
-import ./board { Board, Scan }
 import ./catalog
 import ./encodings { Encoding }
 import ./findings { Window }
+import ./logs { scan_log }
 import ./matcher { Matcher }
 import ./report { Entry }
 
@@ -38,18 +38,6 @@ fn load_catalog(file: cli.File) -> Matcher {
   Matcher.of(phrases) else fail BadCatalog { message: "{file.text()}: too large to search" }
 }
 
-fn scan_log(file: cli.File, search: Matcher, window: Window) -> Board {
-  claim if succeeds { findings.are_spaced(result.findings, window) }
-  claim if succeeds { io.Reader.each_line returned _ }
-
-  var reader = io.reader(file.path()), scan = Scan(window)
-  _ = reader.fill(encodings.head_size)
-  if encodings.detect(reader.buffered()) is some(encoding) { fail encoding }
-
-  reader.each_line(line => scan.add_line(search, line))
-  scan.finish()
-}
-
 fn read_entry(file: cli.File, search: Matcher, window: Window) -> Entry {
   // A log gets a verdict only if it was read to its end.
   claim if result.outcome is :read(_) { scan_log returned _ }
@@ -67,9 +55,9 @@ fn read_entry(file: cli.File, search: Matcher, window: Window) -> Entry {
 }
 
 // Overlapping shell patterns can name a log twice.
-fn without_repeats(logs: [cli.File]) -> List<cli.File> {
+fn without_repeats(files: [cli.File]) -> List<cli.File> {
   var seen = Set<Text>()
-  logs.filter(log => seen.add(log.text()))
+  files.filter(file => seen.add(file.text()))
 }
 
 fn complain(exit_code: u8, message: Str) -> u8 {

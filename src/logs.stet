@@ -1,0 +1,64 @@
+// Reads a board's log from its file, and passes each of its lines to the scan.
+import cli
+import io
+import system
+import ./board { Board, Scan }
+import ./encodings
+import ./findings { Window }
+import ./matcher { Matcher }
+
+const byte_order_mark = "\u{feff}"
+
+// A log's lines, as std splits them at LF or CR LF.
+pub spec fn lines_of(contents: [u8]) -> [List<u8>] {
+  (contents.strip_prefix(byte_order_mark) else contents).line_list()
+}
+
+pub fn scan_log(file: cli.File, search: Matcher, window: Window) -> Board {
+  claim if succeeds { findings.are_spaced(result.findings, window) }
+  claim if succeeds { io.Reader.fill never failed }
+
+  // The counts are those of the whole file, whatever bytes it holds.
+  claim never uses files except [files.read]
+  claim every contents: List<u8> {
+    if succeeds and io.holds(file.path().display(), contents) {
+      result.accounts_for(lines_of(contents), search)
+    }
+  }
+
+  var reader = io.reader(file.path()), scan = Scan(window)
+  _ = reader.fill(encodings.head_size)
+  if encodings.detect(reader.buffered()) is some(encoding) { fail encoding }
+  if reader.buffered().starts_with(byte_order_mark) { reader.skip(byte_order_mark.size) }
+
+  // This loop stands in for `each_line`, which a proof can't follow. `searched` is how many of the
+  // buffered bytes are known not to be LF, so that a long line is only searched once.
+  var searched = 0
+  loop {
+    invariant reader.name == file.path().display() and reader.end == system.no_limit
+    invariant io.Reader.fill never failed
+    invariant 0 <= searched <= reader.buffered().size
+    invariant every i in 0..searched { reader.buffered()[i] != '\n' }
+    invariant scan.window() == window and scan.accounts_for_its_lines(search)
+    invariant every contents: List<u8> {
+      if io.holds(file.path().display(), contents) {
+        appears_at(contents, reader.buffered(), reader.position())
+          and scan.lines + contents[reader.position()..].line_list() == lines_of(contents)
+      }
+    }
+
+    if reader.buffered()[searched..].find('\n') is some(offset) {
+      ended = reader.buffered()[..searched + offset]
+      line = ended.strip_suffix("\r") else ended
+      scan.add_line(search, line)
+      reader.skip(ended.size + 1)
+      searched = 0
+    } else {
+      searched = reader.buffered().size
+      if reader.fill(searched + 1) == searched { break }
+    }
+  }
+
+  if searched > 0 { scan.add_line(search, reader.buffered()) }
+  scan.finish()
+}
