@@ -17,6 +17,7 @@ pub data Board { findings: List<Finding>, first_stamp: Moment?, is_blank: Bool }
 // The counts add up to the matches in the lines that aren't excused, and blank means blank.
 pub spec fn Board.accounts_for(self, lines: [List<u8>], search: Matcher) -> Bool {
   @is_blank == are_blank(lines)
+    and (every finding in @findings { finding.count >= 1 and finding.phrase < search.phrases.size })
     and if search.is_search_exact() {
       every id, phrase in search.phrases {
         findings.total(@findings, id) == count_in(lines, phrase)
@@ -50,6 +51,7 @@ pub spec fn Scan.window(self) -> Window { @tally.window }
 pub spec fn Scan.accounts_for_its_lines(self, search: Matcher) -> Bool {
   opaque
   @is_blank == are_blank(@lines)
+    and (every id: PhraseId { id < search.phrases.size or @tally.counted(id) == 0 })
     and if search.is_search_exact() {
       every id, phrase in search.phrases { @tally.counted(id) == count_in(@lines, phrase) }
     }
@@ -103,6 +105,10 @@ pub fn Scan.add_line(edit self, search: Matcher, line: [u8]) {
 pub fn Scan.finish(self) -> Board {
   claim findings.are_spaced(result.findings, @window())
   claim result.is_blank == @is_blank
+  claim every finding in result.findings {
+    1 <= finding.count <= findings.total(result.findings, finding.phrase)
+  }
+
   claim every phrase: PhraseId {
     findings.total(result.findings, phrase) == @tally.counted(phrase)
   }
@@ -121,6 +127,28 @@ pub fn Board.verdict(self, phrases: [Phrase]) -> Verdict {
 
   if @has_finding(phrases, :critical) { return :failed }
   if @has_finding(phrases, :warning) or @is_blank { :watched } else { :passed }
+}
+
+// A faulty board isn't shipped, and a sound one isn't scrapped: the verdict, in terms of the log.
+pub proof fn verdict_follows_the_log(log: Board, lines: [List<u8>], search: Matcher) {
+  require search.is_search_exact(), log.accounts_for(lines, search)
+  claim (log.verdict(search.phrases) == :failed)
+    == any phrase in search.phrases { phrase.severity == :critical and is_in(lines, phrase) }
+  claim (log.verdict(search.phrases) == :passed)
+    == (not are_blank(lines)
+      and every phrase in search.phrases { phrase.severity == :info or not is_in(lines, phrase) })
+
+  prove every id, phrase in search.phrases {
+    is_in(lines, phrase) == any finding in log.findings { finding.phrase == id }
+  } by {
+    prove is_in(lines, phrase) == (count_in(lines, phrase) > 0)
+    prove (findings.total(log.findings, id) > 0)
+      == any finding in log.findings { finding.phrase == id }
+  }
+}
+
+spec fn is_in(lines: [List<u8>], phrase: Phrase) -> Bool {
+  any line in lines { not matcher.unexcused_starts(phrase, line).is_empty() }
 }
 
 fn Board.has_finding(self, phrases: [Phrase], severity: Severity) -> Bool {

@@ -6,7 +6,7 @@ import system
 import ./catalog
 import ./encodings { Encoding }
 import ./findings { Window }
-import ./logs { scan_log }
+import ./logs { lines_of, scan_log }
 import ./matcher { Matcher }
 import ./report { Entry }
 
@@ -39,8 +39,17 @@ fn load_catalog(file: cli.File) -> Matcher {
 }
 
 fn read_entry(file: cli.File, search: Matcher, window: Window) -> Entry {
-  // A log gets a verdict only if it was read to its end.
-  claim if result.outcome is :read(_) { scan_log returned _ }
+  // A log gets a verdict exactly when it was read to its end.
+  claim (result.outcome is :read(_)) == (scan_log returned _)
+
+  // The findings are this log's, under this log's name.
+  claim result.name == file.text()
+  claim never uses files except [files.read]
+  claim if result.outcome is :read(log) {
+    findings.are_spaced(log.findings, window) and every contents: List<u8> {
+      if io.holds(file.path().display(), contents) { log.accounts_for(lines_of(contents), search) }
+    }
+  }
 
   log = scan_log(file, search, window) catch e {
     reason = match e {
@@ -56,8 +65,20 @@ fn read_entry(file: cli.File, search: Matcher, window: Window) -> Entry {
 
 // Overlapping shell patterns can name a log twice.
 fn without_repeats(files: [cli.File]) -> List<cli.File> {
-  var seen = Set<Text>()
-  files.filter(file => seen.add(file.text()))
+  claim every file in files { result.count(kept => kept.text() == file.text()) == 1 }
+
+  var seen = Set<Text>(), kept = List<cli.File>()
+  for at, file in files {
+    invariant every name: Text {
+      kept.count(each => each.text() == name) == Int(seen.has(name))
+    }
+
+    invariant every done in files[..at] { seen.has(done.text()) }
+
+    if seen.add(file.text()) { kept.push(file) }
+  }
+
+  kept
 }
 
 fn complain(exit_code: u8, message: Str) -> u8 {
