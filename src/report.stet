@@ -18,53 +18,109 @@ pub fn Entry.verdict(self, phrases: [Phrase]) -> Verdict? {
   }
 }
 
-// Lists the unread logs, and then the boards from worst to best.
 pub fn render(entries: [Entry], phrases: [Phrase]) -> Text {
-  var text = "", totals = List<Text>()
-  for entry in entries {
-    :unread(reason) = entry.outcome else continue
-    text.add(heading("ERROR", entry.name) + "  {printf.replace_control_chars(reason)}\n\n")
-  }
+  // This carries the claims below through to what's printed.
+  claim result == sections(entries, phrases).join("") + totals(entries, phrases)
 
-  for verdict in Verdict.all {
-    var count = 0
-    for entry in entries {
-      :read(log) = entry.outcome else continue
-      if log.verdict(phrases) != verdict { continue }
-      text.add(heading(verdict.label, entry.name) + details(log, phrases) + "\n")
-      count += 1
-    }
-
-    totals.push("{count} {verdict.label.lower_ascii()}")
-  }
-
-  unread = entries.count(entry => entry.outcome is :unread(_))
-  if unread > 0 { totals.push("{unread} unread") }
-  text + "{entries.size.with_noun("board", "boards")}: {totals.join(", ")}\n"
+  sections(entries, phrases).join("") + totals(entries, phrases)
 }
 
-fn heading(label: Str, name: Str) -> Text { "{label} {printf.replace_control_chars(name)}\n" }
+// Lists the unread logs, and then the boards from worst to best.
+fn sections(entries: [Entry], phrases: [Phrase]) -> List<Text> {
+  // Each board is shown once.
+  claim is_permutation(result, entries.map(entry => printable(section(entry, phrases))))
 
-fn details(log: Board, phrases: [Phrase]) -> Text {
+  texts = entries.map(entry => printable(section(entry, phrases)))
+  ranks = entries.map(entry => rank(entry, phrases))
+  var order = List.filled_by(entries.size, at => at)
+  spec positions = order
+  order.sort_by(at => ranks[at])
+  proof permutation_map(order, positions, at => texts[at])
+  prove positions.map(at => texts[at]) == texts
+  order.map(at => texts[at])
+}
+
+fn rank(entry: Entry, phrases: [Phrase]) -> Int {
+  if entry.verdict(phrases) is some(verdict) { Int(verdict) } else { -1 }
+}
+
+// Names, phrases and logs come from outside, so every line of a section goes through this.
+fn printable(lines: [Text]) -> Text {
+  claim result == lines.flat_map(line => printf.replace_control_chars(line).bytes + ['\n'])
+
+  // Nothing in a line can start another, or drive the terminal.
+  claim result.bytes.count(byte => byte < ' ' or byte == 127) == lines.size
+
   var text = ""
-  if log.is_blank {
-    text.add("  note: the log is blank\n")
-  } else if log.first_stamp is none {
-    text.add("  note: no timestamps, so all repeats collapse\n")
-  }
-
-  worst_first = evidence.worst_first(log.findings, phrases)
-  rows = worst_first.map(finding => finding_row(finding, phrases[finding.phrase], log.first_stamp))
-  for row in unicode.format_table(rows, [:left, :left, :right]).lines() { text.add("  {row}\n") }
-
-  for finding in evidence.choose(log.findings, phrases) {
-    text.add("  > {finding.line_number}: {finding.quote}\n")
-  }
-
+  for line in lines { text.add("{printf.replace_control_chars(line)}\n") }
   text
 }
 
+fn section(entry: Entry, phrases: [Phrase]) -> List<Text> {
+  // A board is headed by its own verdict, and whatever else is said of it, its findings follow.
+  claim match entry.outcome {
+    :unread(reason) => result == ["ERROR {entry.name}", "  {reason}", ""]
+    :read(log) => result
+      == ["{log.verdict(phrases).label} {entry.name}"]
+        + notes(log)
+        + aligned(finding_rows(log, phrases))
+        + evidence_lines(log, phrases)
+        + [""]
+  }
+
+  match entry.outcome {
+    :unread(reason) => ["ERROR {entry.name}", "  {reason}", ""]
+    :read(log) => {
+      var lines: List<Text> = ["{log.verdict(phrases).label} {entry.name}"]
+      lines.append(notes(log))
+      lines.append(aligned(finding_rows(log, phrases)))
+      lines.append(evidence_lines(log, phrases))
+      lines.push("")
+      lines
+    }
+  }
+}
+
+fn notes(log: Board) -> List<Text> {
+  if log.is_blank { return ["  note: the log is blank"] }
+  if log.first_stamp is none { ["  note: no timestamps, so all repeats collapse"] } else { [] }
+}
+
+fn finding_rows(log: Board, phrases: [Phrase]) -> List<List<Text>> {
+  // Each finding is shown once.
+  claim is_permutation(
+    result,
+    log.findings.map(finding => finding_row(finding, phrases[finding.phrase], log.first_stamp)),
+  )
+
+  worst_first = evidence.worst_first(log.findings, phrases)
+  worst_first.map(finding => finding_row(finding, phrases[finding.phrase], log.first_stamp))
+}
+
 fn finding_row(finding: Finding, phrase: Phrase, first_stamp: Moment?) -> List<Text> {
+  claim result is [severity, _, count, _, text]
+    and severity == phrase.severity.name
+    and count == signed_decimal(finding.count) + ['x']
+    and text == phrase.text
+
   start = first_stamp.map(first => "{time.Timestamp.of(first + finding.start)}") else "-"
   [phrase.severity.name, start, "{finding.count}x", "line {finding.line_number}", phrase.text]
+}
+
+fn aligned(rows: [List<Text>]) -> List<Text> {
+  unicode.format_table(rows, [:left, :left, :right]).lines().map(row => "  {row}")
+}
+
+fn evidence_lines(log: Board, phrases: [Phrase]) -> List<Text> {
+  evidence.choose(log.findings, phrases).map(each => "  > {each.line_number}: {each.quote}")
+}
+
+fn totals(entries: [Entry], phrases: [Phrase]) -> Text {
+  var counts = Verdict.all.map(verdict => {
+    "{entries.count(entry => entry.verdict(phrases) == verdict)} {verdict.label.lower_ascii()}"
+  })
+
+  unread = entries.count(entry => entry.outcome is :unread(_))
+  if unread > 0 { counts.push("{unread} unread") }
+  "{entries.size.with_noun("board", "boards")}: {counts.join(", ")}\n"
 }
