@@ -3,7 +3,7 @@ import cli
 import cores
 import io
 import system
-import ./catalog
+import ./catalog { Phrase }
 import ./encodings { Encoding }
 import ./findings { Window }
 import ./logs { lines_of, scan_log }
@@ -85,21 +85,72 @@ fn complain(exit_code: u8, message: Str) -> u8 {
   io.report(exit_code, "triage: {system.unquoted_line(message)}")
 }
 
-fn main() -> u8 {
-  options = cli.read<Options>("triage") catch e { return cli.report(e) }
-  search = load_catalog(options.catalog) catch e { return complain(exit_bad_input, e.message) }
-  phrases = search.phrases
+fn exit_code_for(entries: [Entry], phrases: [Phrase]) -> u8 {
+  claim result
+    == if entries.any(entry => entry.outcome is :unread(_)) {
+      2
+    } else if entries.any(entry => entry.verdict(phrases) == :failed) {
+      1
+    } else {
+      0
+    }
 
-  entries = cores.map(without_repeats(options.logs), log => read_entry(log, search, options.window))
+  // A script that goes by the exit code never ships a board that's faulty or wasn't checked.
+  claim (result == 0) == every entry in entries {
+    entry.outcome is :read(log)
+      and every finding in log.findings { phrases.get(finding.phrase)?.severity != :critical }
+  }
+
+  var exit_code: u8 = 0
+  for entry in entries {
+    verdict = entry.verdict(phrases) else return exit_bad_input
+    if verdict == :failed { exit_code = exit_board_failed }
+  }
+
+  exit_code
+}
+
+// Returns the exit code.
+fn print_report(entries: [Entry], phrases: [Phrase]) -> u8 {
+  claim if io.with_stdout returned _ {
+    io.printed() == report.render(entries, phrases) and result == exit_code_for(entries, phrases)
+  } else {
+    result == 3
+  }
+
   io.with_stdout(print => print(report.render(entries, phrases))) catch e {
     return complain(exit_output_lost, "the report is incomplete: {e.text()}")
   }
 
-  var exit_code: u8 = 0
-  if entries.any(entry => entry.verdict(phrases) == :failed) { exit_code = exit_board_failed }
   for entry in entries {
-    if entry.outcome is :unread(reason) { exit_code = complain(exit_bad_input, reason) }
+    if entry.outcome is :unread(reason) { _ = complain(exit_bad_input, reason) }
   }
 
-  exit_code
+  exit_code_for(entries, phrases)
+}
+
+fn main() -> u8 {
+  claim every print_report returned exit_code { result == exit_code }
+  claim print_report returned _ or cli.read<Options> failed or (load_catalog failed and result == 2)
+  claim print_report.calls.size <= 1
+
+  // Each log that's named is in the report once, whatever happened to the others.
+  claim before print_report(entries, _) {
+    any cli.read<Options>(_, _, _, _, _) returned options {
+      every file in options.logs { entries.count(entry => entry.name == file.text()) == 1 }
+    }
+  }
+
+  claim before print_report(entries, phrases) {
+    every entry in entries {
+      any read_entry(_, search, _) returned made {
+        identical(made, entry) and search.phrases == phrases
+      }
+    }
+  }
+
+  options = cli.read<Options>("triage") catch e { return cli.report(e) }
+  search = load_catalog(options.catalog) catch e { return complain(exit_bad_input, e.message) }
+  entries = cores.map(without_repeats(options.logs), log => read_entry(log, search, options.window))
+  print_report(entries, search.phrases)
 }
