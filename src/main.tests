@@ -312,3 +312,102 @@ test "a log that's cut short while it's read gets no verdict" with scenarios {
     expect after.exit_code == 1 and after.stdout.starts_with(failure_report(2, 1))
   })
 }
+
+// A model of the whole tool. It never searches or parses a log, since it knows what went into it.
+type Piece = ecc_error | injected | link_down | reboot | nul | cr | escape | invalid
+type Pieces = List<Piece> where it.size <= 6
+type Second = Int where 0 <= it <= 9
+data Line { second: Second?, pieces: Pieces, ends_with_cr_lf: Bool }
+type Lines = List<Line> where it.size <= 8
+type WindowSeconds = Int where 1 <= it <= 4
+data ModelFinding { second: Int, line_number: Int, count: Int }
+
+const model_phrases: List<(Piece, Text, Text)> = [
+  (:ecc_error, "critical", "ECC error"),
+  (:link_down, "warning", "link down"),
+  (:reboot, "info", "reboot"),
+]
+
+fn bytes_of(piece: Piece) -> List<u8> {
+  match piece {
+    :ecc_error => concat(["ECC error"])
+    :injected => concat(["injected "])
+    :link_down => concat(["link down"])
+    :reboot => concat(["reboot"])
+    :nul => [0]
+    :cr => ['\r']
+    :escape => [0x1b]
+    :invalid => [0xff]
+  }
+}
+
+fn log_of(lines: [Line]) -> List<u8> {
+  lines.flat_map(line => concat([
+    line.second.map(second => "[2027-01-06 08:00:0{second}]") else "",
+    line.pieces.flat_map(piece => bytes_of(piece)),
+    if line.ends_with_cr_lf { "\r\n" } else { "\n" },
+  ]))
+}
+
+fn model_findings(lines: [Line], fault: Piece, window: Int) -> List<ModelFinding> {
+  var found = List<ModelFinding>(), now = lines.filter_map(line => line.second).first() else 0
+  for index, line in lines {
+    now = line.second else now
+    for at, piece in line.pieces {
+      is_excused = piece == :ecc_error and line.pieces.get(at - 1) == :injected
+      if piece != fault or is_excused { continue }
+
+      near = found.filter(other => (other.second - now).abs() < window)
+      if near.min_by(other => other.second) is some(earliest) {
+        for edit other in found {
+          if other == earliest { other.count += 1 }
+        }
+      } else {
+        found.push(ModelFinding { second: now, line_number: index + 1, count: 1 })
+      }
+    }
+  }
+
+  found
+}
+
+// Returns the board's verdict, and its findings as they're printed, but without padding.
+fn model_board(lines: [Line], window: Int) -> (Text, List<Text>) {
+  has_times = lines.any(line => line.second is not none)
+  var rows = List<Text>()
+  for (fault, severity, phrase) in model_phrases {
+    for finding in model_findings(lines, fault, window) {
+      start = if has_times { "2027-01-06T08:00:0{finding.second}Z" } else { "-" }
+      rows.push("{severity} {start} {finding.count}x line {finding.line_number} {phrase}")
+    }
+  }
+
+  is_blank =
+    not has_times and lines.all(line => line.pieces.all(piece => piece is :nul | :cr | :escape))
+  if rows.any(row => row.starts_with("critical")) { return ("FAIL", rows) }
+  if is_blank or rows.any(row => row.starts_with("warning")) { return ("WATCH", rows) }
+  ("PASS", rows)
+}
+
+test "the report and the exit code agree with the model" (logs: [Lines; 3], window: WindowSeconds)
+    with scenarios {
+  boards = logs.map(lines => model_board(lines, window))
+  var expected = List<Text>(), totals = List<Text>()
+  for label in ["FAIL", "WATCH", "PASS"] {
+    for number, (verdict, rows) in boards {
+      if verdict == label { expected.append(["{label} log{number}"] + rows + [""]) }
+    }
+
+    totals.push("{boards.count(board => board.0 == label)} {label.lower_ascii()}")
+  }
+
+  expected.push("3 boards: {totals.join(", ")}")
+  with_tool(() => {
+    for number, lines in logs { write_file("log{number}", log_of(lines)) }
+    run = run_command("-c faults -w {window}s log0 log1 log2")
+    shown = run.stdout.lines().filter(row => not (row.starts_with("  > ") or row.contains("note:")))
+    expect shown.map(row => row.words().list().join(" ")) == expected
+    expect run.exit_code == Int(boards.any(board => board.0 == "FAIL")) and run.stderr == ""
+    expect run.stdout.bytes.all(byte => byte == '\n' or byte >= ' ')
+  })
+}
