@@ -31,9 +31,22 @@ pub fn Invalid.message(self) -> Text {
   }
 }
 
+// The rules go by a phrase's id, so a text with two ids would be counted twice.
+spec fn is_well_formed(phrases: [Phrase]) -> Bool {
+  every j, phrase in phrases {
+    not phrase.text.is_empty()
+      and (every i in 0..j { phrases[i].text != phrase.text })
+      and every context in phrase.benign { context.contains(phrase.text) }
+  }
+}
+
 pub fn parse(source: Str) -> List<Phrase> {
+  claim if succeeds { not result.is_empty() and is_well_formed(result) }
+
   var phrases = List<Phrase>()
   for index, line in source.trim_prefix("\u{feff}").lines() {
+    invariant is_well_formed(phrases)
+
     entry = line.trim()
     if entry.is_empty() or entry.starts_with("#") { continue }
     add_entry(edit phrases, entry) catch mistake { fail Invalid.line(index + 1, mistake) }

@@ -38,3 +38,37 @@ expect parse("critical: a\ninfo: a") fails Invalid.line(2, :repeated_phrase)
 expect parse("benign: a") fails Invalid.line(1, :orphan_context)
 expect parse("critical: a\ninfo: b\nbenign: no a") fails Invalid.line(3, :unrelated_context)
 expect parse("# nothing yet\n") fails Invalid.no_phrases
+
+// These are the characters that mean something in a catalog, and two that don't.
+table Mark | text: Str {
+  letter   | "a"
+  accented | "é"
+  colon    | ":"
+  hash     | "#"
+  quote    | `"`
+  space    | " "
+}
+
+type Marks = List<Mark> where it.size <= 4
+data Draft { severity: Severity, marks: Marks, around: List<(Marks, Marks)>, is_quoted: Bool }
+
+fn spelled(marks: [Mark]) -> Text { marks.map(mark => mark.text).join("") }
+
+fn entry_for(label: Str, text: Str, is_quoted: Bool) -> Text {
+  needs_quotes = text != text.trim() or (text.starts_with(`"`) and text.ends_with(`"`))
+  if is_quoted or needs_quotes { "{label}: \"{text}\"\n" } else { "{label}:{text} \r\n" }
+}
+
+test "no phrase, severity or context is lost or changed" (first: Draft, rest: List<Draft>) {
+  var source = "", expected = List<Phrase>()
+  for number, draft in [first] + rest {
+    text = "{spelled(draft.marks)}{number}{spelled(draft.marks.reversed())}"
+    benign = draft.around.map(((before, after)) => spelled(before) + text + spelled(after))
+    expected.push(Phrase { text, severity: draft.severity, benign })
+
+    source.add(entry_for(draft.severity.name, text, draft.is_quoted) + "\n # critical: b\n")
+    for context in benign { source.add(entry_for("\tbenign", context, draft.is_quoted)) }
+  }
+
+  expect parse(source) == expected
+}
