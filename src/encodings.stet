@@ -23,6 +23,8 @@ pub fn detect(head: [u8]) -> Encoding? {
 // `detect` looks at no more than this many bytes.
 pub const head_size = 7
 
+pub proof fn head_is_enough(log: [u8]) { claim detect(log) == detect(log.first_items(head_size)) }
+
 expect detect([0xff, 0xfe, '2', 0, '0', 0]) == :utf16
 expect detect([0xfe, 0xff, 0, '2', 0, '0']) == :utf16
 expect detect("BZh91AY&SY") == :bzip2

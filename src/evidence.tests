@@ -18,6 +18,12 @@ test "a phrase or a line is only shown once" {
   expect chosen_lines([(1, 1), (5, 1), (1, 2)]) == [1]
 }
 
+test "two faults that are far apart in one line are both shown" {
+  first = Finding { phrase: 1, start: 0s, line_number: 1, quote: "b...", count: 1 }
+  second = Finding { ..first, phrase: 2, quote: "...c" }
+  expect choose([first, second], catalog.parse(source)) == [first, second]
+}
+
 expect chosen_lines([]) == []
 expect quote("  an\tECC error\r", 5, 14) == "an ECC error"
 expect quote(concat(["\u{1b}[2J", [0xff], "hot"]), 5, 8) == "\u{fffd}[2J\u{fffd}hot"
@@ -26,4 +32,10 @@ test "a long line is cut around the match, between characters" {
   side = "€".repeat(200)
   kept = "€".repeat(33)
   expect quote("{side}hot{side}", 600, 603) == "...{kept}hot{kept}..."
+}
+
+test "a quote shows its match, whatever is around it" (before: List<u8>, after: List<u8>) {
+  start = before.size * 20
+  line = concat([List.filled(20, before).join([]), "hot", List.filled(20, after).join([])])
+  expect quote(line, start, start + 3).contains("hot")
 }

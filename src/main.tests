@@ -1,4 +1,5 @@
 // These tests run the real main on a simulated machine.
+import random
 import sim
 import server/scenarios { CommandResult, main_host, run_command, start_command, write_file }
 
@@ -80,6 +81,15 @@ test "--window sets how long repeats collapse" with scenarios {
       run = run_command("-c faults --window={window} bad")
       expect run.exit_code == 2 and run.stdout == "" and run.stderr.contains("--window")
     }
+  })
+}
+
+test "the window is five minutes by default" with scenarios {
+  with_tool(() => {
+    times = ["08:00:00", "08:04:59.999999", "08:05:00"]
+    write_file("odd", times.map(at => "2027-01-06 {at} reboot\n").join(""))
+    stdout = run_command("-c faults odd").stdout
+    expect stdout.contains("2x  line 1") and stdout.contains("1x  line 3")
   })
 }
 
@@ -199,10 +209,12 @@ fn failure_report(count: Int, line_number: Int) -> Text {
 }
 
 test "no byte hides a fault, and only LF starts a line" with scenarios {
+  ending = each("", "\n")
   with_tool(() => {
     for code in 0..256 {
       byte = [u8(code)]
-      write_file("odd", concat([byte, "ECC error", byte, "ECC error", byte, byte, "ECC error"]))
+      fault = concat([byte, "ECC error"])
+      write_file("odd", concat([fault, fault, byte, fault, ending]))
       run = run_command("-c faults odd")
       expect run.exit_code == 1
       expect run.stdout.starts_with(failure_report(3, if code == 10 { 2 } else { 1 }))
@@ -389,8 +401,7 @@ fn model_board(lines: [Line], window: Int) -> (Text, List<Text>) {
   ("PASS", rows)
 }
 
-test "the report and the exit code agree with the model" (logs: [Lines; 3], window: WindowSeconds)
-    with scenarios {
+fn check_against_model(logs: [List<Line>], window: Int) {
   boards = logs.map(lines => model_board(lines, window))
   var expected = List<Text>(), totals = List<Text>()
   for label in ["FAIL", "WATCH", "PASS"] {
@@ -410,4 +421,25 @@ test "the report and the exit code agree with the model" (logs: [Lines; 3], wind
     expect run.exit_code == Int(boards.any(board => board.0 == "FAIL")) and run.stderr == ""
     expect run.stdout.bytes.all(byte => byte == '\n' or byte >= ' ')
   })
+}
+
+test "the report and the exit code agree with the model" (
+  a: Lines,
+  b: Lines,
+  c: Lines,
+  window: WindowSeconds,
+) with scenarios {
+  check_against_model([a, b, c], window)
+}
+
+// Generated lists are mostly short, and seldom give a board more than a few findings.
+test "busy logs agree with the model too" (seed: u32, window: WindowSeconds) with scenarios {
+  var rng = random.new(seed)
+  logs = List.filled_by(3, _ => List.filled_by(20, _ => Line {
+    second: if rng.below(4) == 0 { none } else { rng.below(10) },
+    pieces: List.filled_by(4, _ => Piece.all[rng.below(Piece.all.size)]),
+    ends_with_cr_lf: rng.below(2) == 0,
+  }))
+
+  check_against_model(logs, window)
 }
