@@ -137,14 +137,6 @@ pub proof fn verdict_follows_the_log(log: Board, lines: [List<u8>], search: Matc
   claim (log.verdict(search.phrases) == :passed)
     == (not are_blank(lines)
       and every phrase in search.phrases { phrase.severity == :info or not is_in(lines, phrase) })
-
-  prove every id, phrase in search.phrases {
-    is_in(lines, phrase) == any finding in log.findings { finding.phrase == id }
-  } by {
-    prove is_in(lines, phrase) == (count_in(lines, phrase) > 0)
-    prove (findings.total(log.findings, id) > 0)
-      == any finding in log.findings { finding.phrase == id }
-  }
 }
 
 spec fn is_in(lines: [List<u8>], phrase: Phrase) -> Bool {

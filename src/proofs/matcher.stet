@@ -52,7 +52,6 @@ proof fn excuses_follow_the_rule(
     starts_of(faults.filter(fault => not excuses.is_excused(fault, contexts)), id)
       == unexcused_starts(phrase, line)
   } by {
-    prove starts_of(faults, id) == occurrences(phrase.text, line)
     filter_by_start(faults, contexts, id, phrase, line)
   }
 }
@@ -91,6 +90,8 @@ proof fn excused_means_in_context(
     == is_in_context(search.phrases[fault.phrase], line, fault.start)
 
   phrase = search.phrases[fault.phrase]
+
+  // Each context that was found is really in the line.
   prove every context in contexts {
     if context.phrase == fault.phrase
         and context.start <= fault.start
@@ -102,10 +103,10 @@ proof fn excused_means_in_context(
     if hits.first_where(hit => search.is_context_at(hit, context)) is some(hit) {
       text = search.texts[hit.needle]
       starts_are_of_hits(hits, hit.needle, text, context.start)
-      prove occurrences(text, line).has(context.start)
     }
   }
 
+  // And each one that's in the line was found.
   prove every needle, text in search.texts {
     every at in occurrences(text, line) {
       if phrase.benign.has(text) and at <= fault.start and fault.end <= at + text.size {
@@ -113,11 +114,9 @@ proof fn excused_means_in_context(
       }
     }
   } by {
-    starts_are_of_hits(hits, needle, text, at)
     if hits.first_where(hit => hit.needle == needle and hit.end == at + text.size) is some(hit) {
       context = Match { phrase: fault.phrase, start: at, end: hit.end }
       prove if phrase.benign.has(text) { search.is_context_at(hit, context) }
-      prove if phrase.benign.has(text) { contexts.has(context) }
     }
   }
 }
