@@ -32,8 +32,15 @@
   order given. A board's findings go by severity, and then by their place in the log.
 - The evidence is each phrase's first match, worst first, with up to 100 bytes on each side.
   Control characters and invalid bytes are shown as U+FFFD, and a tab as a space.
+- Control characters in a board's name or a phrase are shown as U+FFFD too. An error message may
+  show them as escapes.
 - A log that's compressed (gzip, bzip2, xz or zstd), or is UTF-16 with a byte-order mark, counts as
   unread. So does a folder.
-- A log that's still growing is read as far as it went when it was opened.
+- A log that's still growing is read as far as it went when it was opened, even if that's in the
+  middle of a line. One that's cut short while it's being read counts as unread.
+- A log is blank if it has only spaces and the control characters below them, after any UTF-8
+  byte-order mark. If a phrase matches those, its findings are still reported.
+- An offset that no clock has, such as `+99:99`, is ignored, so its time is taken as UTC. A time
+  that an offset moves out of the years 0 to 9999 counts as the nearest one in them.
 - A catalog is refused if it's empty, repeats a phrase or has a context that lacks its phrase.
 - The window has to be longer than zero.

@@ -33,7 +33,8 @@ or its log is blank, and otherwise **passes**.
 or `1h`. The default is `5m`.
 
 The exit code is 0 if no board fails and 1 if one does. It's 2 for a bad option, a bad catalog or a
-log that can't be read, even if a board failed too, and 3 if the report couldn't be written.
+log that can't be read, even if a board failed too, and 3 if the report couldn't be written. A
+closed pipe, as after `| head`, ends it with 141.
 
 ## The catalog
     # A comment
@@ -53,20 +54,36 @@ one before it, or else the log's first. If a log has no times, each phrase gets 
 
 ## What's proved, and what's tested
 Proved:
-- Of the matches found in a line, a fault is ignored exactly when it lies wholly inside a match of
-  one of its own contexts. That the search gives its matches in order is checked on every line.
+- A fault match is ignored exactly when it lies wholly inside a match of one of its own contexts.
+- For each board and phrase, the counts on the findings add up to the matches in the whole log that
+  aren't ignored, whatever bytes the log holds and however long its lines are.
 - A board's findings for one phrase start at least a window apart, in whatever order the times come.
-- Each line adds exactly its matches that weren't ignored to the counts of their phrases' findings.
-- A board fails exactly when it has a critical finding. It passes exactly when its log wasn't found
-  to be blank and all its findings are `info`.
-- A log gets a verdict only if reading it succeeded.
-- The evidence is at most five of the board's own findings.
+- A board fails exactly when it has a critical finding, which is when its log has a critical match
+  that isn't ignored. It passes exactly when its log isn't blank and all its findings are `info`.
+- A log gets no verdict if a read of it fails. Each log that's named is in the report once, whatever
+  happened to the others.
+- A board is headed by its own verdict. Its table has one row for each finding, with that finding's
+  severity, count and phrase. The evidence is chosen from its own findings, and is at most five.
+- No name, phrase or log can put a control character or a line break in the report.
+- Once the report is written, the exit code is 2 if a log is unread, or else 1 if a board fails, or
+  else 0. If writing it returns an error, the code is 3.
+- A catalog that's accepted has at least one phrase, and none twice.
 
-Only tested: reading the catalog and the timestamps, finding the matches, feeding each line of a log
-to the count, which finding a repeat joins, noticing a blank or compressed log, which evidence is
-chosen, the printed report and the exit codes. The search and the collapsing are compared with slow,
-plain versions on generated input. test/racks.py checks the spec's four rules on the printed report,
-for 200 boards and 800 phrases, and for fault storms.
+Where the proofs stop:
+- What they say of a log's matches supposes that the multi_search library finds every occurrence of
+  each text, and nothing else. That's only tested, against a plain search. That it gives them in
+  order is checked on every line.
+- They also suppose that a log doesn't change while it's read. Tests grow a log, cut it short and
+  fail a read, at each of the tool's file operations in turn.
+- They cover a table's rows. Lining those up in columns is only tested.
+- They don't say that a good log or catalog is accepted, or that the tool never panics.
+
+Also only tested: that the catalog and the options are read as written, reading the timestamps and
+giving each match its time, which finding a repeat joins, the times and line numbers that are
+printed, noticing a compressed log, which evidence is chosen and how it's quoted, and the report's
+order, notes and totals. The collapsing and the whole tool are compared with plain models on
+generated input. test/racks.py checks the spec's four rules on the printed report, for 200 boards
+and 800 phrases, and for fault storms.
 
 On four cores, 500 logs of 86,400 lines (2.8 GB) took about 3 seconds and 21 MB of memory. Memory
 grows with the number of findings and with the longest line.
