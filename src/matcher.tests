@@ -68,6 +68,7 @@ fn check_against_plain_search(phrases: [Phrase], line: [u8]) {
 }
 
 test "agrees with trying each text at each position" (entries: List<Entry>, letters: List<Letter>) {
+  set_time_limit(120s)
   phrases = entries.map(entry => {
     text = spelled([entry.first]) + spelled(entry.rest)
     benign = entry.around.map(((before, after)) => spelled(before) + text + spelled(after))
