@@ -1,4 +1,5 @@
 // These tests run the real main on a simulated machine.
+import codec
 import random
 import sim
 import server/scenarios { CommandResult, main_host, run_command, start_command, write_file }
@@ -117,6 +118,22 @@ test "a compressed log doesn't pass" with scenarios {
     run = run_command("-c faults old.gz")
     expect run.exit_code == 2 and run.stdout.starts_with("ERROR old.gz\n")
     expect run.stderr == "triage: old.gz: is gzip data, so convert it to plain text\n"
+  })
+}
+
+test "a faulty board doesn't pass because its log is zipped, or is UTF-16" with scenarios {
+  // Each is "ECC error", as zip and pzstd begin to write it, or in UTF-16 after a box's corner.
+  (label, hex) = each(
+    ("zip", "504b03041400080008003a6b275e00000000000000000a000000030000006f6e6573757656482d2aca2f"),
+    ("zstd", "502a4d18040000001700000028b52ffd0458510000454343206572726f720a25c409b2"),
+    ("UTF-16", "fffe0c2545004300430020006500720072006f007200"),
+  )
+
+  with_tool(() => {
+    write_file("odd", codec.from_hex(hex) else panic("it's hex"))
+    run = run_command("-c faults odd")
+    expect run.exit_code == 2 and run.stdout.starts_with("ERROR odd\n")
+    expect run.stderr == "triage: odd: is {label} data, so convert it to plain text\n"
   })
 }
 
