@@ -34,8 +34,10 @@
   Control characters and invalid bytes are shown as U+FFFD, and a tab as a space.
 - Control characters in a board's name or a phrase are shown as U+FFFD too. An error message may
   show them as escapes.
-- A log that's compressed (gzip, bzip2, xz or zstd), or is UTF-16 with a byte-order mark, counts as
-  unread. So does a folder.
+- A log counts as unread if it begins as gzip, bzip2, xz, lzma, zstd, lz4, zip, 7z or RAR data does.
+  So does a folder.
+- A log counts as unread if its first 4 KB, taken as UTF-16 or UTF-32, show two of these signs: a
+  byte-order mark, mostly ASCII characters, and an ASCII word of four characters.
 - A log that's still growing is read as far as it went when it was opened, even if that's in the
   middle of a line. One that's cut short while it's being read counts as unread.
 - A log is blank if it has only spaces and the control characters below them, after any UTF-8
