@@ -192,6 +192,14 @@ test "a bad catalog stops the run" with scenarios {
   })
 }
 
+test "a catalog whose lines end at CR doesn't pass a faulty board" with scenarios {
+  stderr = "triage: faults: line 1: each line has to end with LF or CR LF\n"
+  with_tool(() => {
+    write_file("faults", "critical: ECC error\rwarning: link down\r")
+    expect run_command("-c faults bad") == CommandResult { exit_code: 2, stderr }
+  })
+}
+
 test "needs a catalog and a log" with scenarios {
   with_tool(() => { expect run_command(each("good", "-c faults")).exit_code == 2 })
 }
