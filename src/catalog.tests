@@ -72,3 +72,39 @@ test "no phrase, severity or context is lost or changed" (first: Draft, rest: Li
 
   expect parse(source) == expected
 }
+
+// All that Unicode counts as the end of a line, and that an editor may show as one.
+table Ending          | text: Str {
+  lf                  | "\n"
+  cr_lf               | "\r\n"
+  cr                  | "\r"
+  vertical_tab        | "\u{b}"
+  form_feed           | "\u{c}"
+  next_line           | "\u{85}"
+  line_separator      | "\u{2028}"
+  paragraph_separator | "\u{2029}"
+}
+
+type Row = bare | quoted | comment | blank
+
+test "a catalog is read as an editor shows it, or else refused" (rows: List<(Row, Ending)>) {
+  var source = "", expected = List<Text>()
+  for number, (row, ending) in rows {
+    source.add(match row {
+      :bare => "critical: fault {number}"
+      :quoted => "critical: \"fault {number}\""
+      :comment => "# Part {number}"
+      :blank => ""
+    })
+
+    source.add(ending.text)
+    if row is :bare | :quoted { expected.push("fault {number}") }
+  }
+
+  phrases = parse(source) catch _ {
+    expect expected.is_empty() or rows.any(((_, ending)) => ending is not :lf | :cr_lf)
+    return
+  }
+
+  expect phrases.map(phrase => phrase.text) == expected
+}
