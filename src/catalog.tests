@@ -24,6 +24,12 @@ test "reads a file that was saved on Windows" {
   expect parse("\u{feff}info: a\r\ninfo: b\r\n").map(phrase => phrase.text) == ["a", "b"]
 }
 
+test "only quotes keep the spaces around a text, of whatever kind" {
+  space = each("\u{a0}", "\u{2009}", "\u{3000}")
+  expect parse("critical:{space}ECC error{space}")[0].text == "ECC error"
+  expect parse("{space}critical: \"ECC{space}\"{space}")[0].text == "ECC{space}"
+}
+
 expect parse(`info: " CE "`)[0].text == " CE "
 expect parse(`info: ""quoted""`)[0].text == `"quoted"`
 expect parse(`info: "sda" is gone`)[0].text == `"sda" is gone`
