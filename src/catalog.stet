@@ -4,6 +4,7 @@
 //     critical: Uncorrectable ECC error
 //       benign: EINJ test: Uncorrectable ECC error
 //     warning: " CE "
+import unicode
 
 // The most severe comes first.
 pub type Severity = critical | warning | info
@@ -47,7 +48,7 @@ pub fn parse(source: Str) -> List<Phrase> {
   for index, line in source.trim_prefix("\u{feff}").lines() {
     invariant is_well_formed(phrases)
 
-    entry = line.trim()
+    entry = unicode.trim(line)
     if entry.is_empty() or entry.starts_with("#") { continue }
     add_entry(edit phrases, entry) catch mistake { fail Invalid.line(index + 1, mistake) }
   }
@@ -59,7 +60,7 @@ pub fn parse(source: Str) -> List<Phrase> {
 
 fn add_entry(edit phrases: List<Phrase>, entry: Str) {
   (label, some(rest)) = entry.cut(':') else fail Mistake.unknown_label
-  text = unquoted(rest.trim())
+  text = unquoted(unicode.trim(rest))
   if label == "benign" { return add_context(edit phrases, text) }
 
   severity = Severity.from_name(label) else fail Mistake.unknown_label
