@@ -16,6 +16,7 @@ pub data Phrase { text: Text, severity: Severity, benign: List<Text> = [] }
 pub type PhraseId = Size
 
 pub table Mistake   | message: LogLine {
+  odd_line_break    | "each line has to end with LF or CR LF"
   unknown_label     | "expected critical:, warning:, info: or benign:, and then some text"
   no_text           | "there's no text after the colon"
   repeated_phrase   | "this phrase is already in the catalog"
@@ -49,6 +50,7 @@ pub fn parse(source: Str) -> List<Phrase> {
     invariant is_well_formed(phrases)
 
     entry = unicode.trim(line)
+    if hides_a_line(entry) { fail Invalid.line(index + 1, :odd_line_break) }
     if entry.is_empty() or entry.starts_with("#") { continue }
     add_entry(edit phrases, entry) catch mistake { fail Invalid.line(index + 1, mistake) }
   }
@@ -56,6 +58,14 @@ pub fn parse(source: Str) -> List<Phrase> {
   // An empty catalog would pass every board.
   if phrases.is_empty() { fail Invalid.no_phrases }
   phrases
+}
+
+// An editor may show what follows one of these breaks as a line of its own, but it would be read as
+// part of a phrase or a comment. Just before a closing quote, a break is kept like any other space.
+fn hides_a_line(entry: Str) -> Bool {
+  unicode.trim(entry.trim_suffix(`"`)).chars.any(char => {
+    char is '\r' | '\u{b}' | '\u{c}' | '\u{85}' | '\u{2028}' | '\u{2029}'
+  })
 }
 
 fn add_entry(edit phrases: List<Phrase>, entry: Str) {
