@@ -200,6 +200,14 @@ test "a catalog whose lines end at CR doesn't pass a faulty board" with scenario
   })
 }
 
+test "a second catalog doesn't quietly replace the first" with scenarios {
+  with_tool(() => {
+    write_file("other", "critical: fan stopped")
+    run = run_command(each("-c faults -c other bad", "--catalog=faults bad -cother"))
+    expect run.exit_code == 2 and run.stdout == "" and run.stderr.contains("was given twice")
+  })
+}
+
 test "needs a catalog and a log" with scenarios {
   with_tool(() => { expect run_command(each("good", "-c faults")).exit_code == 2 })
 }
