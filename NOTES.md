@@ -48,3 +48,4 @@
   one with a lone CR, or another line break that isn't LF, between two pieces of text.
 - Spaces of any kind, such as no-break spaces, are dropped from the ends of an unquoted text.
 - The window has to be longer than zero.
+- An option that's given twice is refused, so there's only ever one catalog.

@@ -149,7 +149,7 @@ fn main() -> u8 {
     }
   }
 
-  options = cli.read<Options>("triage") catch e { return cli.report(e) }
+  options = cli.read<Options>("triage", reject_repeats: true) catch e { return cli.report(e) }
   search = load_catalog(options.catalog) catch e { return complain(exit_bad_input, e.message) }
   entries = cores.map(without_repeats(options.logs), log => read_entry(log, search, options.window))
   print_report(entries, search.phrases)
