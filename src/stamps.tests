@@ -22,6 +22,13 @@ expect in_utc("2027-01-06T08:00:00.123456789Z") == "2027-01-06T08:00:00.123456Z"
 expect in_utc("2027-01-06T08:00:00+23:59") == "2027-01-05T08:01:00.000Z"
 expect in_utc("2027-01-06T08:00:00-23:59") == "2027-01-07T07:59:00.000Z"
 
+test "a message after a comma or a full stop isn't an offset" {
+  expect in_utc("2027-01-06 08:00:00{each(",", ".")}-12V rail low") == "2027-01-06T08:00:00.000Z"
+}
+
+expect in_utc("2016-12-31T23:59:60Z boot") == "2017-01-01T00:00:00.000Z"
+expect in_utc("2027-01-06t08:00:00z boot") == "2027-01-06T08:00:00.000Z"
+
 test "an offset that no clock has is ignored" {
   offset = each("99:99", "24:00", "24", "00:60", "0160", "1", "1:00", "ab:cd", "+1:00", "")
   expect in_utc("2027-01-06T08:00:00{each("+", "-")}{offset} boot") == "2027-01-06T08:00:00.000Z"
