@@ -62,6 +62,33 @@ test "reads back any RFC 3339 time" (seconds: u32, micros: u32, minutes: i8) {
   expect time_of("{local}{sign}{(size / 60).zero_pad(2)}:{(size % 60).zero_pad(2)} boot") == moment
 }
 
+test "agrees with std on each part of RFC 3339" {
+  day_and_time = each("2016-12-31T23:59", "2016-12-31t23:59", "2016-12-31 23:59")
+  seconds = each("00", "59", "60", "61", "6x") + each("", ".5", ".1234567")
+  stamp = "{day_and_time}:{seconds}{each("Z", "z", "+00:00", "-0000", "+00")}"
+  expect time_of("{stamp} boot") == time.parse(stamp)
+}
+
+// Pieces of a message that could be taken for more of a timestamp.
+table Lookalike | text: Str {
+  plus          | "+"
+  minus         | "-"
+  number        | "12"
+  colon         | ":"
+  dot           | "."
+  volts         | "V"
+}
+
+test "a line's message doesn't change its time" (pieces: List<Lookalike>) {
+  stamp = "2027-01-06 08:00:00" + each("", ".25", ",25") + each("", "Z", "+01", "-08:30")
+  separator = each(" ", "\t", "]", ",", ".", ";", "|")
+  message = pieces.map(piece => piece.text).join("")
+
+  // Digits that come straight after the seconds and a comma or a dot are a fraction.
+  if stamp.ends_with(":00") and separator is "," | "." and message.starts_with("12") { return }
+  expect time_of(stamp + separator + message) == time_of(stamp)
+}
+
 test "a garbled stamp doesn't panic" (kept: u8, noise: List<u8>) {
   stamp = "[2027-01-06T08:00:00.25+01:00]".bytes
   _ = time_of(concat([stamp.first_items(Int(kept) % (stamp.size + 1)), noise]))
