@@ -44,6 +44,7 @@
   byte-order mark. If a phrase matches those, its findings are still reported.
 - An offset that no clock has, such as `+99:99`, is ignored, so its time is taken as UTC. A time
   that an offset moves out of the years 0 to 9999 counts as the nearest one in them.
+- A time whose seconds are 60, as in a leap second, counts as the start of the next minute.
 - A catalog is refused if it's empty, repeats a phrase or has a context that lacks its phrase. So is
   one with a lone CR, or another line break that isn't LF, between two pieces of text.
 - Spaces of any kind, such as no-break spaces, are dropped from the ends of an unquoted text.

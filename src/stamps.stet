@@ -15,12 +15,15 @@ pub fn time_of(line: [u8]) -> Moment? {
   claim if result is some(moment) { earliest <= moment <= latest }
 
   stamp = line[line.skip(0, lead_in)..]
-  if stamp.size < 19 or stamp[10] is not 'T' | ' ' { return none }
+  if stamp.size < 19 or stamp[10] is not 'T' | 't' | ' ' or stamp[16] != ':' { return none }
 
   date = try time.Date.parse(stamp[..10])
-  clock = try time.TimeOfDay.parse(stamp[11..19])
+  minute = try time.TimeOfDay.parse(stamp[11..16])
+  second = try two_digits(stamp, 17)
+  if second > 60 { return none }  // A leap second counts as the one after it.
+
   (fraction, rest) = cut_fraction(stamp[19..])
-  moment = date.at(clock) + fraction - (utc_offset(rest) else 0s)
+  moment = date.at(minute) + 1s * second + fraction - (utc_offset(rest) else 0s)
 
   // An offset can move a time out of those years. Two such findings would be printed with the same
   // start, so they have to collapse as if they had it.
@@ -29,7 +32,7 @@ pub fn time_of(line: [u8]) -> Moment? {
 
 // Splits off a leading fraction of a second, such as `.25`, and drops what's below a microsecond.
 fn cut_fraction(text: [u8]) -> (Duration, [u8]) {
-  if text.first() is not some('.' | ',') { return (0s, text) }
+  if text is not ['.' | ',', '0'..='9', ..] { return (0s, text) }
 
   end = text.skip(1, digits)
   var fraction = 0s, place = 100ms
