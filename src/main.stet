@@ -30,6 +30,13 @@ const exit_output_lost: u8 = 3
 type BadCatalog { message: Text }
 
 fn load_catalog(file: cli.File) -> Matcher {
+  // The search is for all that was parsed from this file.
+  claim if succeeds {
+    any io.read_text(path, _) returned source {
+      path.display() == file.path().display() and catalog.parse(source) returns result.phrases
+    }
+  }
+
   source = io.read_text(file.path()) catch e { fail BadCatalog { message: "{e.unquoted()}" } }
   phrases = catalog.parse(source) catch e {
     fail BadCatalog { message: "{file.text()}: {e.message()}" }
@@ -145,6 +152,15 @@ fn main() -> u8 {
     every entry in entries {
       any read_entry(_, search, _) returned made {
         identical(made, entry) and search.phrases == phrases
+      }
+    }
+  }
+
+  // Every log is judged by the catalog and the window that the command line gives.
+  claim before read_entry(_, search, window) {
+    any cli.read<Options>(_, _, _, _, _) returned options {
+      window == options.window and any load_catalog(file) returned loaded {
+        file.text() == options.catalog.text() and identical(loaded, search)
       }
     }
   }
