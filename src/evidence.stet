@@ -13,14 +13,29 @@ pub fn worst_first(found: [Finding], phrases: [Phrase]) -> List<Finding> {
   found.sorted_by(finding => Int(phrases[finding.phrase].severity))
 }
 
+spec fn rank(finding: Finding, phrases: [Phrase]) -> Int { Int(phrases[finding.phrase].severity) }
+
 // Chooses each phrase's first finding, worst first, so that one noisy phrase can't crowd out the
 // others.
 pub fn choose(found: [Finding], phrases: [Phrase]) -> List<Finding> {
+  require found.all(finding => finding.phrase < phrases.size)
   claim result.size <= 5
   claim result.all(finding => found.has(finding))
 
+  // No verdict goes without its evidence: the first line is for a finding of the worst severity.
+  claim every finding in found {
+    result.first() is some(first) and rank(first, phrases) <= rank(finding, phrases)
+  }
+
   var chosen = List<Finding>(), seen = Set<PhraseId>()
-  for finding in worst_first(found, phrases) {
+  ranked = worst_first(found, phrases)
+  for at, finding in ranked {
+    invariant if at == 0 {
+      chosen.is_empty() and seen.is_empty()
+    } else {
+      chosen.first() == ranked[0]
+    }
+
     if chosen.size == max_lines { break }
     if not seen.add(finding.phrase) { continue }
     if not chosen.any(other => quotes_the_same(other, finding)) { chosen.push(finding) }

@@ -68,6 +68,14 @@ fn section(entry: Entry, phrases: [Phrase]) -> List<Text> {
         + [""]
   }
 
+  // The heading says FAIL exactly when there's a critical finding, and PASS only if all are info.
+  claim if entry.outcome is :read(log) {
+    spec severities = log.findings.map(finding => phrases[finding.phrase].severity)
+    result[0].starts_with("FAIL ") == severities.has(:critical)
+      and result[0].starts_with("PASS ")
+        == (not log.is_blank and severities.all(severity => severity == :info))
+  }
+
   match entry.outcome {
     :unread(reason) => ["ERROR {entry.name}", "  {reason}", ""]
     :read(log) => {
@@ -112,6 +120,11 @@ fn aligned(rows: [List<Text>]) -> List<Text> {
 }
 
 fn evidence_lines(log: Board, phrases: [Phrase]) -> List<Text> {
+  claim result.size <= 5 and result.is_empty() == log.findings.is_empty()
+  claim every line in result {
+    any finding in log.findings { line == "  > {finding.line_number}: {finding.quote}" }
+  }
+
   evidence.choose(log.findings, phrases).map(each => "  > {each.line_number}: {each.quote}")
 }
 
