@@ -26,6 +26,11 @@ pub fn scan_log(file: cli.File, search: Matcher, window: Window) -> Board {
     }
   }
 
+  // A file that's recognized as compressed or wide is never scanned as if it were plain text.
+  claim every contents: List<u8> {
+    if succeeds and io.holds(file.path().display(), contents) { encodings.detect(contents) is none }
+  }
+
   var reader = io.reader(file.path()), scan = Scan(window)
   _ = reader.fill(encodings.head_size)
   if encodings.detect(reader.buffered()) is some(encoding) { fail encoding }
