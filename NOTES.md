@@ -1,12 +1,26 @@
 # Notes
 
 ## Open questions
+- **Should a board pass if its log doesn't show that it ran for the day?** Any log passes that isn't
+  blank and has no warning or critical fault. That includes one that stops after a minute because
+  the board hung, one with only timestamps or serial noise, and one that's compressed in a way that
+  isn't recognized, such as by zlib or only after a plain header. The alternative is to put a board
+  on watch unless its log has timestamps and a closing phrase, such as `Burn-in complete`.
+- **Do the consoles print color codes or NULs in the middle of a message?** Bytes are searched as
+  they are, so one inside a phrase hides the fault, as in systemd's colored `[FAILED]`. One inside a
+  context keeps it from excusing its fault. The alternative is to drop them before the search.
+- **Should a catalog be refused if it seems to switch a phrase off?** A context that's the same as
+  its phrase excuses every match. In `critical: ECC error  # memory`, the comment is part of the
+  phrase, which then never matches. Both are accepted, since either could be meant.
 - **Can a benign context span lines?** The spec ignores a fault that lies "wholly inside a match" of
   a context, so a context is taken to be a longer piece of literal text on the same line, such as
   `EINJ test: injected ECC error`. If the injection test only prints a banner before and after its
   errors, those errors count, and the catalog would need a second kind of context.
 - **How does the console server stamp its lines?** The spec doesn't say. ISO 8601 dates and times
   are read. The kernel's seconds since boot aren't, since they start again at each reboot.
+  Nor are syslog's `Jan  6 08:00:00`, a time after a color code or a lone CR in the middle of a
+  line, or an offset after a space, as in `08:00:00 +0100`. None of those changes a verdict or a
+  phrase's total, but they do change the times that are shown and which repeats collapse.
 - **When is a board on watch?** The spec only says when it fails. It's on watch if it has a warning,
   or if its log is blank, since a board that said nothing for a day hasn't shown that it works.
 

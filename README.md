@@ -45,9 +45,13 @@ closed pipe, as after `| head`, ends it with 141.
 
 Each phrase is `critical`, `warning` or `info`, and is followed by its benign contexts, if it has
 any. A context is a longer piece of the same log line, so it has to contain its phrase. Both are
-matched exactly as written, including case. Quotes keep the spaces at the ends of a text.
+matched exactly as written, including case. Quotes keep the spaces at the ends of a text. A comment
+needs a line of its own, since a `#` after a phrase is part of the phrase.
 
 ## The logs
+Logs have to be plain text. The common kinds of compressed and wide text are refused, but any other
+file is searched as it is, and would pass.
+
 A line may begin with a time, such as `[2027-01-06 08:00:00]` or `2027-01-06T08:00:00.25+01:00`. A
 time without an offset is taken as UTC, which the report is in too. A line without a time takes the
 one before it, or else the log's first. If a log has no times, each phrase gets at most one finding.
@@ -60,19 +64,21 @@ Proved:
 - A board's findings for one phrase start at least a window apart, in whatever order the times come.
 - A board fails exactly when it has a critical finding, which is when its log has a critical match
   that isn't ignored. It passes exactly when its log isn't blank and all its findings are `info`.
-- A log gets no verdict if a read of it fails. Each log that's named is in the report once, whatever
-  happened to the others.
+- A log gets no verdict if a read of it fails, or if it's recognized as compressed, UTF-16 or
+  UTF-32. Each log that's named is in the report once, whatever happened to the others.
+- Every log is judged by the window and the catalog file in the options, and by all the phrases that
+  were read from that file.
 - A board is headed by its own verdict. Its table has one row for each finding, with that finding's
-  severity, count and phrase. The evidence is chosen from its own findings, and is at most five.
+  severity, count and phrase. If it has findings, one to five of them are shown as evidence.
 - No name, phrase or log can put a control character or a line break in the report.
 - Once the report is written, the exit code is 2 if a log is unread, or else 1 if a board fails, or
   else 0. If writing it returns an error, the code is 3.
 - A catalog that's accepted has at least one phrase, and none twice.
 
 Where the proofs stop:
-- What they say of a log's matches supposes that the multi_search library finds every occurrence of
-  each text, and nothing else. That's only tested, against a plain search. That it gives them in
-  order is checked on every line.
+- What they say of a log's matches supposes that the multi_search library, as the tool sets it up
+  and calls it, finds every occurrence of each text, and nothing else. That's only tested, against a
+  plain search. That it gives them in order is checked on every line.
 - They also suppose that a log doesn't change while it's read. Tests grow a log, cut it short and
   fail a read, at each of the tool's file operations in turn.
 - They cover a table's rows. Lining those up in columns is only tested.
@@ -80,10 +86,10 @@ Where the proofs stop:
 
 Also only tested: that the catalog and the options are read as written, reading the timestamps and
 giving each match its time, which finding a repeat joins, the times and line numbers that are
-printed, noticing a compressed log, which evidence is chosen and how it's quoted, and the report's
-order, notes and totals. The collapsing and the whole tool are compared with plain models on
-generated input. test/racks.py checks the spec's four rules on the printed report, for 200 boards
-and 800 phrases, and for fault storms.
+printed, recognizing a log that isn't plain text, which evidence is shown and how it's quoted, and
+the report's order, notes and totals. The collapsing and the whole tool are compared with plain
+models on generated input. test/racks.py checks the spec's four rules on the printed report, for 200
+boards and 800 phrases, and for fault storms.
 
 On four cores, 500 logs of 86,400 lines (2.8 GB) took about 3 seconds and 21 MB of memory. Memory
 grows with the number of findings and with the longest line.

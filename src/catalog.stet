@@ -9,7 +9,7 @@ import unicode
 // The most severe comes first.
 pub type Severity = critical | warning | info
 
-// `benign` lists the contexts that excuse this phrase. Each is a longer text that contains it.
+// `benign` lists the contexts that excuse this phrase. Each is a text that contains it.
 pub data Phrase { text: Text, severity: Severity, benign: List<Text> = [] }
 
 // A phrase's position in its catalog.
