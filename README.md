@@ -69,7 +69,8 @@ Proved:
 - Every log is judged by the window and the catalog file in the options, and by all the phrases that
   were read from that file.
 - A board is headed by its own verdict. Its table has one row for each finding, with that finding's
-  severity, count and phrase. If it has findings, one to five of them are shown as evidence.
+  severity, count and phrase. If it has findings, they give it one to five lines of evidence, and
+  the first is from a finding of its worst severity.
 - No name, phrase or log can put a control character or a line break in the report.
 - Once the report is written, the exit code is 2 if a log is unread, or else 1 if a board fails, or
   else 0. If writing it returns an error, the code is 3.
@@ -86,8 +87,8 @@ Where the proofs stop:
 
 Also only tested: that the catalog and the options are read as written, reading the timestamps and
 giving each match its time, which finding a repeat joins, the times and line numbers that are
-printed, recognizing a log that isn't plain text, which evidence is shown and how it's quoted, and
-the report's order, notes and totals. The collapsing and the whole tool are compared with plain
+printed, recognizing a log that isn't plain text, which other evidence is shown, how it's quoted,
+and the report's order, notes and totals. The collapsing and the whole tool are compared with plain
 models on generated input. test/racks.py checks the spec's four rules on the printed report, for 200
 boards and 800 phrases, and for fault storms.
 

@@ -13,7 +13,11 @@ pub fn worst_first(found: [Finding], phrases: [Phrase]) -> List<Finding> {
   found.sorted_by(finding => Int(phrases[finding.phrase].severity))
 }
 
-spec fn rank(finding: Finding, phrases: [Phrase]) -> Int { Int(phrases[finding.phrase].severity) }
+pub spec fn is_worst(finding: Finding, found: [Finding], phrases: [Phrase]) -> Bool {
+  every other in found {
+    Int(phrases[finding.phrase].severity) <= Int(phrases[other.phrase].severity)
+  }
+}
 
 // Chooses each phrase's first finding, worst first, so that one noisy phrase can't crowd out the
 // others.
@@ -23,9 +27,7 @@ pub fn choose(found: [Finding], phrases: [Phrase]) -> List<Finding> {
   claim result.all(finding => found.has(finding))
 
   // No verdict goes without its evidence: the first line is for a finding of the worst severity.
-  claim every finding in found {
-    result.first() is some(first) and rank(first, phrases) <= rank(finding, phrases)
-  }
+  claim found.is_empty() or (result.first() is some(first) and is_worst(first, found, phrases))
 
   var chosen = List<Finding>(), seen = Set<PhraseId>()
   ranked = worst_first(found, phrases)

@@ -121,8 +121,11 @@ fn aligned(rows: [List<Text>]) -> List<Text> {
 
 fn evidence_lines(log: Board, phrases: [Phrase]) -> List<Text> {
   claim result.size <= 5 and result.is_empty() == log.findings.is_empty()
-  claim every line in result {
-    any finding in log.findings { line == "  > {finding.line_number}: {finding.quote}" }
+  claim every at, line in result {
+    any finding in log.findings {
+      line == "  > {finding.line_number}: {finding.quote}"
+        and (at > 0 or evidence.is_worst(finding, log.findings, phrases))
+    }
   }
 
   evidence.choose(log.findings, phrases).map(each => "  > {each.line_number}: {each.quote}")
