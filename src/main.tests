@@ -255,6 +255,79 @@ test "no byte hides a fault, and only LF starts a line" with scenarios {
   })
 }
 
+test "a color code or a NUL doesn't hide a fault, and an unfinished code stays" with scenarios {
+  stdout = """
+    FAIL a.log
+      critical  2027-01-06T08:00:07Z  1x  line 2  [FAILED] Failed to start
+      > 2: [2027-01-06 08:00:07] [FAILED] Failed to start Memory stress
+
+    FAIL b.log
+      critical  2027-01-06T09:30:00Z  1x  line 1  Kernel panic
+      > 1: [2027-01-06 09:30:00] Kernel panic - not syncing
+
+    FAIL c.log
+      critical  2027-01-06T10:00:00Z  1x  line 1  Kernel panic
+      > 1: [2027-01-06 10:00:00] \u{fffd}[1;3Kernel panic
+
+    3 boards: 3 fail, 0 watch, 0 pass
+
+    """
+
+  with_tool(() => {
+    write_file("faults", "critical: [FAILED] Failed to start\ncritical: Kernel panic\n")
+    write_file(
+      "a.log",
+      "[2027-01-06 08:00:00] Booting\n"
+        + "[2027-01-06 08:00:07] [\u{1b}[0;1;31mFAILED\u{1b}[0m] Failed to start Memory stress\n",
+    )
+
+    write_file("b.log", "[2027-01-06 09:30:00] Kernel\u{0} panic - not syncing\n")
+    write_file("c.log", "[2027-01-06 10:00:00] \u{1b}[1;3Kernel panic\n")
+    expect run_command("-c faults a.log b.log c.log") == CommandResult { exit_code: 1, stdout }
+  })
+}
+
+test "a color code doesn't hide a context or a time, or keep a log from being blank"
+    with scenarios {
+  source = """
+    critical: Uncorrectable ECC error
+      benign: EINJ test: Uncorrectable ECC error
+    warning: Link is Down
+    """
+
+  stdout = """
+    WATCH b.log
+      warning  2027-01-06T08:00:00Z  1x  line 1  Link is Down
+      warning  2027-01-06T09:00:00Z  1x  line 2  Link is Down
+      > 1: [2027-01-06 08:00:00] eth0: Link is Down
+
+    WATCH c.log
+      note: the log is blank
+
+    PASS a.log
+
+    3 boards: 0 fail, 2 watch, 1 pass
+
+    """
+
+  with_tool(() => {
+    write_file("faults", source)
+    write_file(
+      "a.log",
+      "[2027-01-06 08:00:00] \u{1b}[33mEINJ test\u{1b}[m: Uncorrectable ECC error\n",
+    )
+
+    write_file(
+      "b.log",
+      "[2027-01-06 08:00:00] eth0: Link is Down\n"
+        + "\u{1b}[32m[2027-01-06 09:00:00]\u{1b}[0m eth0: Link is \u{1b}[3\u{0}1mDown\n",
+    )
+
+    write_file("c.log", "\u{1b}[0m\n\u{1b}[0m\n")
+    expect run_command("-c faults a.log b.log c.log") == CommandResult { stdout }
+  })
+}
+
 test "a line is read whole, wherever a read of the file ends" with scenarios {
   with_tool(() => {
     // A log is read 4 KB at first, and then in pieces that double.
