@@ -549,3 +549,60 @@ test "busy logs agree with the model too" (seed: u32, window: WindowSeconds) wit
 
   check_against_model(logs, window)
 }
+
+// Puts NULs and color codes at random places in a line, and NULs in those codes too.
+fn with_noise(line: Str, edit rng: random.Rng) -> Text {
+  var noisy = ""
+  for char in line.chars { noisy.add("{some_noise(edit rng)}{char}") }
+  noisy + some_noise(edit rng)
+}
+
+fn some_noise(edit rng: random.Rng) -> Text {
+  var noise = ""
+  while rng.below(4) == 0 {
+    parameters = List.filled_by(rng.below(6), _ => Char("0123456789;"[rng.below(11)]))
+    code = if rng.below(3) == 0 { "\u{0}" } else { "\u{1b}[{parameters.map(c => "{c}").join("")}m" }
+    for char in code.chars {
+      noise.add(if rng.below(8) == 0 { "\u{0}{char}" } else { "{char}" })
+    }
+  }
+
+  noise
+}
+
+// The last few look like parts of a color code, or make a line too long to quote whole.
+const words: List<Text> = [
+  "ECC error",
+  "injected ",
+  "link down",
+  "reboot",
+  " ",
+  "\r",
+  "[",
+  "1;3",
+  "m",
+  "é".repeat(45),
+]
+
+test "NULs and color codes never change the report" (seed: u32) with scenarios {
+  var rng = random.new(seed), plain = "", noisy = ""
+  for _ in 0..rng.below(6) {
+    stamp = if rng.below(2) == 0 { "[2027-01-06 08:0{rng.below(10)}:00.5+01:00]" } else { "" }
+    line = stamp + List.filled_by(rng.below(6), _ => words[rng.below(words.size)]).join("")
+    ending = if line.ends_with("\r") or rng.below(2) == 0 { "\r\n" } else { "\n" }
+    plain.add(line + ending)
+    noisy.add(with_noise(line, edit rng) + ending)
+  }
+
+  with_tool(() => {
+    write_file("odd", plain)
+    expected = run_command("-c faults odd")
+    write_file("odd", noisy)
+    run = run_command("-c faults odd")
+    if encodings.detect(noisy) is :utf16 | :utf32 {
+      expect run.exit_code == 2 and run.stdout.starts_with("ERROR odd\n")
+    } else {
+      expect run == expected
+    }
+  })
+}
