@@ -6,9 +6,6 @@
   the board hung, one with only timestamps or serial noise, and one that's compressed in a way that
   isn't recognized, such as by zlib or only after a plain header. The alternative is to put a board
   on watch unless its log has timestamps and a closing phrase, such as `Burn-in complete`.
-- **Do the consoles print color codes or NULs in the middle of a message?** Bytes are searched as
-  they are, so one inside a phrase hides the fault, as in systemd's colored `[FAILED]`. One inside a
-  context keeps it from excusing its fault. The alternative is to drop them before the search.
 - **Should a catalog be refused if it seems to switch a phrase off?** A context that's the same as
   its phrase excuses every match. In `critical: ECC error  # memory`, the comment is part of the
   phrase, which then never matches. Both are accepted, since either could be meant.
@@ -18,7 +15,7 @@
   errors, those errors count, and the catalog would need a second kind of context.
 - **How does the console server stamp its lines?** The spec doesn't say. ISO 8601 dates and times
   are read. The kernel's seconds since boot aren't, since they start again at each reboot.
-  Nor are syslog's `Jan  6 08:00:00`, a time after a color code or a lone CR in the middle of a
+  Nor are syslog's `Jan  6 08:00:00`, a time after a lone CR in the middle of a
   line, or an offset after a space, as in `08:00:00 +0100`. None of those changes a verdict or a
   phrase's total, but they do change the times that are shown and which repeats collapse.
 - **When is a board on watch?** The spec only says when it fails. It's on watch if it has a warning,
@@ -33,12 +30,14 @@
    to the number of matches that weren't ignored.
 4. A board fails exactly when at least one critical finding is reported for it.
 5. A board whose log couldn't be read never gets a verdict, and doesn't keep the others from theirs.
+6. A line with no ESC of its own gives the same report whatever NULs and color codes are put between
+   its characters, so long as the log isn't refused as wide text.
 
 ## Other rules
 - A board is named by its log's path as it was given. A path that's given twice is read once, but
   two spellings of one path are two boards.
-- A line ends at LF or CR LF, and not at a lone CR. Its bytes are searched as they are, so a color
-  code in the middle of a phrase hides it.
+- A line ends at LF or CR LF, and not at a lone CR. Lines are split before NULs and color codes are
+  dropped, so in CR NUL LF the CR is part of the line.
 - Every position where a phrase occurs is a match, even inside a word or overlapping another match.
 - A match joins the earliest finding of its phrase that starts less than a window before or after
   it. Repeats don't extend the window, and a match exactly a window later starts a new finding.
@@ -55,7 +54,8 @@
 - A log that's still growing is read as far as it went when it was opened, even if that's in the
   middle of a line. One that's cut short while it's being read counts as unread.
 - A log is blank if it has only spaces and the control characters below them, after any UTF-8
-  byte-order mark. If a phrase matches those, its findings are still reported.
+  byte-order mark and apart from color codes. If a phrase matches those, its findings are still
+  reported.
 - An offset that no clock has, such as `+99:99`, is ignored, so its time is taken as UTC. A time
   that an offset moves out of the years 0 to 9999 counts as the nearest one in them.
 - A time whose seconds are 60, as in a leap second, counts as the start of the next minute.

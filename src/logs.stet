@@ -6,12 +6,17 @@ import ./board { Board, Scan }
 import ./encodings
 import ./findings { Window }
 import ./matcher { Matcher }
+import ./noise
 
 const byte_order_mark = "\u{feff}"
 
-// A log's lines, as std splits them at LF or CR LF.
 pub spec fn lines_of(contents: [u8]) -> [List<u8>] {
-  (contents.strip_prefix(byte_order_mark) else contents).line_list()
+  clean_lines(contents.strip_prefix(byte_order_mark) else contents)
+}
+
+// The lines as std splits them at LF or CR LF, each without its NULs and color codes.
+spec fn clean_lines(bytes: [u8]) -> [List<u8>] {
+  bytes.line_list().map(line => noise.cleaned(line))
 }
 
 pub fn scan_log(file: cli.File, search: Matcher, window: Window) -> Board {
@@ -48,14 +53,14 @@ pub fn scan_log(file: cli.File, search: Matcher, window: Window) -> Board {
     invariant every contents: List<u8> {
       if io.holds(file.path().display(), contents) {
         appears_at(contents, reader.buffered(), reader.position())
-          and scan.lines + contents[reader.position()..].line_list() == lines_of(contents)
+          and scan.lines + clean_lines(contents[reader.position()..]) == lines_of(contents)
       }
     }
 
     if reader.buffered()[searched..].find('\n') is some(offset) {
       ended = reader.buffered()[..searched + offset]
       line = ended.strip_suffix("\r") else ended
-      scan.add_line(search, line)
+      add_clean_line(edit scan, search, line)
       reader.skip(ended.size + 1)
       searched = 0
     } else {
@@ -64,6 +69,15 @@ pub fn scan_log(file: cli.File, search: Matcher, window: Window) -> Board {
     }
   }
 
-  if searched > 0 { scan.add_line(search, reader.buffered()) }
+  if searched > 0 { add_clean_line(edit scan, search, reader.buffered()) }
   scan.finish()
+}
+
+// The scan never sees a line's noise, so nothing that it works out can depend on it.
+fn add_clean_line(edit scan: Scan, search: Matcher, line: [u8]) {
+  if noise.may_be_in(line) {
+    scan.add_line(search, noise.clean(line))
+  } else {
+    scan.add_line(search, line)
+  }
 }

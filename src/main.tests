@@ -350,6 +350,17 @@ test "a CR is part of its line unless an LF follows" with scenarios {
   })
 }
 
+test "lines are split before their noise is dropped" with scenarios {
+  with_tool(() => {
+    write_file("odd", "\u{1b}[0m\n\u{0}\nall is well \u{1b}[\nmECC error")
+    expect run_command("-c faults odd").stdout.starts_with(failure_report(1, 4))
+
+    write_file("faults", "critical: \"halt\r\"")
+    write_file("odd", "halt\r\u{0}\n")
+    expect run_command("-c faults odd").exit_code == 1
+  })
+}
+
 // This takes several reads, and has a fault in its first line and in its last.
 fn long_log() -> Text { "ECC error\n" + "all is well\n".repeat(3000) + "ECC error\n" }
 
@@ -432,7 +443,7 @@ test "a log that's cut short while it's read gets no verdict" with scenarios {
 }
 
 // A model of the whole tool. It never searches or parses a log, since it knows what went into it.
-type Piece = ecc_error | injected | link_down | reboot | nul | cr | escape | invalid
+type Piece = ecc_error | injected | link_down | reboot | nul | color | cr | escape | invalid
 type Pieces = List<Piece> where it.size <= 6
 type Second = Int where 0 <= it <= 9
 data Line { second: Second?, pieces: Pieces, ends_with_cr_lf: Bool }
@@ -453,6 +464,7 @@ fn bytes_of(piece: Piece) -> List<u8> {
     :link_down => concat(["link down"])
     :reboot => concat(["reboot"])
     :nul => [0]
+    :color => concat(["\u{1b}[1;31m"])
     :cr => ['\r']
     :escape => [0x1b]
     :invalid => [0xff]
@@ -471,8 +483,9 @@ fn model_findings(lines: [Line], fault: Piece, window: Int) -> List<ModelFinding
   var found = List<ModelFinding>(), now = lines.filter_map(line => line.second).first() else 0
   for index, line in lines {
     now = line.second else now
-    for at, piece in line.pieces {
-      is_excused = piece == :ecc_error and line.pieces.get(at - 1) == :injected
+    pieces = line.pieces.filter(piece => piece is not :nul | :color)
+    for at, piece in pieces {
+      is_excused = piece == :ecc_error and pieces.get(at - 1) == :injected
       if piece != fault or is_excused { continue }
 
       near = found.filter(other => (other.second - now).abs() < window)
@@ -500,8 +513,8 @@ fn model_board(lines: [Line], window: Int) -> (Text, List<Text>) {
     }
   }
 
-  is_blank =
-    not has_times and lines.all(line => line.pieces.all(piece => piece is :nul | :cr | :escape))
+  is_blank = not has_times
+    and lines.all(line => line.pieces.all(piece => piece is :nul | :color | :cr | :escape))
   if rows.any(row => row.starts_with("critical")) { return ("FAIL", rows) }
   if is_blank or rows.any(row => row.starts_with("warning")) { return ("WATCH", rows) }
   ("PASS", rows)

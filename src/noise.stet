@@ -1,0 +1,65 @@
+// Drops the NULs and the color codes that a console prints among a line's characters.
+
+const escape: u8 = 0x1b
+const beginnings = ascii_set("\u{0}\u{1b}")
+const parameters = ascii_set("0123456789;")
+
+// What's left of a line without its NULs, and then, in one pass, without its color codes.
+pub spec fn cleaned(line: [u8]) -> [u8] { without_colors(line.filter(byte => byte != 0)) }
+
+spec fn without_colors(bytes: [u8]) -> [u8] {
+  first = bytes.first() else return []
+  if bytes.find('m') is some(last) and is_color_code(bytes[..last + 1]) {
+    without_colors(bytes[last + 1..])
+  } else {
+    [first] + without_colors(bytes[1..])
+  }
+}
+
+spec fn is_color_code(bytes: [u8]) -> Bool {
+  bytes is [0x1b, '[', .., 'm'] and every i in 2..bytes.size - 1 { bytes[i] is '0'..='9' | ';' }
+}
+
+// A quick test, so that most lines needn't be copied.
+pub fn may_be_in(line: [u8]) -> Bool {
+  claim result or cleaned(line) == line
+
+  line.find_in(beginnings) is not none
+}
+
+pub fn clean(line: [u8]) -> List<u8> {
+  claim result == cleaned(line)
+
+  if line.has(0) { drop_colors(drop_nuls(line)) } else { drop_colors(line) }
+}
+
+fn drop_nuls(line: [u8]) -> List<u8> {
+  var kept = List<u8>()
+  kept.reserve(line.size)
+  for part in line.split(0) { kept.extend(part) }
+  kept
+}
+
+fn drop_colors(bytes: [u8]) -> List<u8> {
+  var kept = List<u8>(), rest = bytes
+  kept.reserve(bytes.size)
+  while rest.find(escape) is some(at) {
+    if color_code_size(rest[at..]) is some(size) {
+      kept.extend(rest[..at])
+      rest = rest[at + size..]
+    } else {
+      kept.extend(rest[..at + 1])
+      rest = rest[at + 1..]
+    }
+  }
+
+  kept.extend(rest)
+  kept
+}
+
+// Returns the size of the color code that the bytes begin with.
+fn color_code_size(bytes: [u8]) -> Int? {
+  if not bytes.starts_with([escape, '[']) { return none }
+  last = bytes.skip(2, parameters)
+  if bytes.get(last) is some('m') { last + 1 } else { none }
+}

@@ -1,0 +1,19 @@
+// In these cases, ^ stands for ESC and ~ for NUL.
+fn left_of(line: Str) -> Text {
+  left = clean(line.replace("^", "\u{1b}").replace("~", "\u{0}"))
+  left.utf8_lossy().replace("\u{1b}", "^")
+}
+
+expect left_of("~a~~b~") == "ab"
+expect left_of("^[m^[0;1;31ma^[;m") == "a"
+expect left_of("^~[~3~1~mm") == "m"
+
+test "other escapes and unfinished codes stay" {
+  line = each("^", "^[", "^[31", "^[2Jm", "^[?25m", "^[38:5:1m", "^[31M", "^[ 1m", "^31m", "[31m")
+  expect left_of(line) == line
+  expect left_of("{line}^[0m") == line
+}
+
+test "a code that's only whole once another is dropped stays" {
+  expect left_of(each("^^[0m[31m", "^[3^[0m1m")) == "^[31m"
+}
