@@ -174,6 +174,45 @@ test "a blank log's findings are reported" with scenarios {
   })
 }
 
+test "a board that hangs doesn't pass, if the catalog says how burn-in ends" with scenarios {
+  stdout = """
+    FAIL dead.log
+      note: no timestamps, so all repeats collapse
+      note: burn-in didn't finish
+      critical  -  1x  line 2  Kernel panic
+      > 2: Kernel panic
+
+    WATCH hung.log
+      note: burn-in didn't finish
+
+    WATCH blank.log
+      note: the log is blank
+      note: burn-in didn't finish
+
+    PASS done.log
+
+    4 boards: 1 fail, 2 watch, 1 pass
+
+    """
+
+  done = """
+    [2027-01-06 08:00:00] Booting
+    [2027-01-07 08:00:00] Burn-in \u{1b}[32mcomplete\u{1b}[0m
+    [2027-01-07 08:00:05] Powering off
+
+    """
+
+  with_tool(() => {
+    write_file("faults", "finish: Burn-in complete\ncritical: Kernel panic\n")
+    write_file("done.log", done)
+    write_file("hung.log", "[2027-01-06 08:00:00] Booting\n")
+    write_file("blank.log", "")
+    write_file("dead.log", "Booting\nKernel panic\n")
+    expect run_command("-c faults done.log hung.log blank.log dead.log")
+      == CommandResult { exit_code: 1, stdout }
+  })
+}
+
 test "a byte-order mark doesn't hide the first timestamp" with scenarios {
   with_tool(() => {
     write_file("marked", "\u{feff}2027-01-06 08:00:00 reboot")
