@@ -482,13 +482,31 @@ test "a log that's cut short while it's read gets no verdict" with scenarios {
 }
 
 // A model of the whole tool. It never searches or parses a log, since it knows what went into it.
-type Piece = ecc_error | injected | link_down | reboot | nul | color | cr | escape | invalid
+type Piece =
+  | ecc_error
+  | injected
+  | link_down
+  | reboot
+  | complete
+  | nul
+  | color
+  | cr
+  | escape
+  | invalid
+
 type Pieces = List<Piece> where it.size <= 6
 type Second = Int where 0 <= it <= 9
 data Line { second: Second?, pieces: Pieces, ends_with_cr_lf: Bool }
 type Lines = List<Line> where it.size <= 8
 type WindowSeconds = Int where 1 <= it <= 4
 data ModelFinding { second: Int, line_number: Int, count: Int }
+
+// The catalog's finish: line. A context excuses a fault, but never the finish text.
+table Finish  | piece: Piece? | entry: Str {
+  unset       | none          | ""
+  own_text    | :complete     | "finish: complete"
+  also_phrase | :ecc_error    | "finish: ECC error"
+}
 
 const model_phrases: List<(Piece, Text, Text)> = [
   (:ecc_error, "critical", "ECC error"),
@@ -502,6 +520,7 @@ fn bytes_of(piece: Piece) -> List<u8> {
     :injected => concat(["injected "])
     :link_down => concat(["link down"])
     :reboot => concat(["reboot"])
+    :complete => concat(["complete"])
     :nul => [0]
     :color => concat(["\u{1b}[1;31m"])
     :cr => ['\r']
@@ -541,10 +560,17 @@ fn model_findings(lines: [Line], fault: Piece, window: Int) -> List<ModelFinding
   found
 }
 
-// Returns the board's verdict, and its findings as they're printed, but without padding.
-fn model_board(lines: [Line], window: Int) -> (Text, List<Text>) {
+// Returns the board's verdict, and its notes and findings as they're printed, but without padding.
+fn model_board(lines: [Line], window: Int, finish: Piece?) -> (Text, List<Text>) {
   has_times = lines.any(line => line.second is not none)
+  is_blank = not has_times
+    and lines.all(line => line.pieces.all(piece => piece is :nul | :color | :cr | :escape))
+  is_unfinished = finish is some(piece) and not lines.any(line => line.pieces.has(piece))
+
   var rows = List<Text>()
+  if is_blank { rows.push("note: the log is blank") }
+  if not (is_blank or has_times) { rows.push("note: no timestamps, so all repeats collapse") }
+  if is_unfinished { rows.push("note: burn-in didn't finish") }
   for (fault, severity, phrase) in model_phrases {
     for finding in model_findings(lines, fault, window) {
       start = if has_times { "2027-01-06T08:00:0{finding.second}Z" } else { "-" }
@@ -552,15 +578,14 @@ fn model_board(lines: [Line], window: Int) -> (Text, List<Text>) {
     }
   }
 
-  is_blank = not has_times
-    and lines.all(line => line.pieces.all(piece => piece is :nul | :color | :cr | :escape))
   if rows.any(row => row.starts_with("critical")) { return ("FAIL", rows) }
-  if is_blank or rows.any(row => row.starts_with("warning")) { return ("WATCH", rows) }
+  if is_blank or is_unfinished { return ("WATCH", rows) }
+  if rows.any(row => row.starts_with("warning")) { return ("WATCH", rows) }
   ("PASS", rows)
 }
 
-fn check_against_model(logs: [List<Line>], window: Int) {
-  boards = logs.map(lines => model_board(lines, window))
+fn check_against_model(logs: [List<Line>], window: Int, finish: Finish) {
+  boards = logs.map(lines => model_board(lines, window, finish.piece))
   var expected = List<Text>(), totals = List<Text>()
   for label in ["FAIL", "WATCH", "PASS"] {
     for number, (verdict, rows) in boards {
@@ -572,9 +597,10 @@ fn check_against_model(logs: [List<Line>], window: Int) {
 
   expected.push("3 boards: {totals.join(", ")}")
   with_tool(() => {
+    write_file("faults", "{faults}\n{finish.entry}")
     for number, lines in logs { write_file("log{number}", log_of(lines)) }
     run = run_command("-c faults -w {window}s log0 log1 log2")
-    shown = run.stdout.lines().filter(row => not (row.starts_with("  > ") or row.contains("note:")))
+    shown = run.stdout.lines().filter(row => not row.starts_with("  > "))
     expect shown.map(row => row.words().list().join(" ")) == expected
     expect run.exit_code == Int(boards.any(board => board.0 == "FAIL")) and run.stderr == ""
     expect run.stdout.bytes.all(byte => byte == '\n' or byte >= ' ')
@@ -586,12 +612,14 @@ test "the report and the exit code agree with the model" (
   b: Lines,
   c: Lines,
   window: WindowSeconds,
+  finish: Finish,
 ) with scenarios {
-  check_against_model([a, b, c], window)
+  check_against_model([a, b, c], window, finish)
 }
 
 // Generated lists are mostly short, and seldom give a board more than a few findings.
-test "busy logs agree with the model too" (seed: u32, window: WindowSeconds) with scenarios {
+test "busy logs agree with the model too" (seed: u32, window: WindowSeconds, finish: Finish)
+    with scenarios {
   var rng = random.new(seed)
   logs = List.filled_by(3, _ => List.filled_by(20, _ => Line {
     second: if rng.below(4) == 0 { none } else { rng.below(10) },
@@ -599,7 +627,7 @@ test "busy logs agree with the model too" (seed: u32, window: WindowSeconds) wit
     ends_with_cr_lf: rng.below(2) == 0,
   }))
 
-  check_against_model(logs, window)
+  check_against_model(logs, window, finish)
 }
 
 // Puts NULs and color codes at random places in a line, and NULs in those codes too.
