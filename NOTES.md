@@ -1,11 +1,6 @@
 # Notes
 
 ## Open questions
-- **Should a board pass if its log doesn't show that it ran for the day?** Any log passes that isn't
-  blank and has no warning or critical fault. That includes one that stops after a minute because
-  the board hung, one with only timestamps or serial noise, and one that's compressed in a way that
-  isn't recognized, such as by zlib or only after a plain header. The alternative is to put a board
-  on watch unless its log has timestamps and a closing phrase, such as `Burn-in complete`.
 - **Should a catalog be refused if it seems to switch a phrase off?** A context that's the same as
   its phrase excuses every match. In `critical: ECC error  # memory`, the comment is part of the
   phrase, which then never matches. Both are accepted, since either could be meant.
@@ -32,6 +27,7 @@
 5. A board whose log couldn't be read never gets a verdict, and doesn't keep the others from theirs.
 6. A line with no ESC of its own gives the same report whatever NULs and color codes are put between
    its characters, so long as the log isn't refused as wide text.
+7. With a `finish:` line, no board passes unless its log holds that text.
 
 ## Other rules
 - A board is named by its log's path as it was given. A path that's given twice is read once, but
@@ -59,8 +55,12 @@
 - An offset that no clock has, such as `+99:99`, is ignored, so its time is taken as UTC. A time
   that an offset moves out of the years 0 to 9999 counts as the nearest one in them.
 - A time whose seconds are 60, as in a leap second, counts as the start of the next minute.
-- A catalog is refused if it's empty, repeats a phrase or has a context that lacks its phrase. So is
-  one with a lone CR, or another line break that isn't LF, between two pieces of text.
+- The finish text counts anywhere in the log, even with more lines after it. It may also be listed
+  as a phrase, whose contexts then excuse only the phrase. Its note comes after any other.
+- A catalog is refused if it has no fault phrase, repeats one or has a context that lacks its
+  phrase. So is one with a lone CR, or another line break that isn't LF, between two pieces of text.
+- The `finish:` line may be anywhere in the catalog. A second one is refused, and so is a `benign:`
+  line that comes after it with no phrase between them.
 - Spaces of any kind, such as no-break spaces, are dropped from the ends of an unquoted text.
 - The window has to be longer than zero.
 - An option that's given twice is refused, so there's only ever one catalog.

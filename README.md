@@ -9,6 +9,7 @@ Build it with `stet release -o out/triage`. Then give it a catalog, and one log 
 
     $ out/triage --catalog example/faults.txt example/rack1/*.log
     FAIL example/rack1/SN1002.log
+      note: burn-in didn't finish
       critical  2027-01-06T14:20:09Z  1x  line 7  Uncorrectable ECC error
       warning   2027-01-06T14:02:10Z  3x  line 3  Corrected ECC error
       warning   2027-01-06T14:20:03Z  1x  line 6  Corrected ECC error
@@ -26,8 +27,8 @@ Build it with `stet release -o out/triage`. Then give it a catalog, and one log 
     3 boards: 1 fail, 1 watch, 1 pass
 
 Every finding is listed, with its severity, start, count, first line and phrase. The evidence lines
-begin with `>`. A board **fails** if it has a critical finding, is on **watch** if it has a warning
-or its log is blank, and otherwise **passes**.
+begin with `>`. A board **fails** if it has a critical finding, is on **watch** if it has a warning,
+its log is blank or its burn-in didn't finish, and otherwise **passes**.
 
 `--window` sets how long after a finding's first match its repeats collapse into it, such as `30s`
 or `1h`. The default is `5m`.
@@ -42,15 +43,20 @@ closed pipe, as after `| head`, ends it with 141.
       benign: EINJ test: Uncorrectable ECC error
     warning: " CE "
     info: Power cycle
+    finish: Burn-in complete
 
 Each phrase is `critical`, `warning` or `info`, and is followed by its benign contexts, if it has
 any. A context is a longer piece of the same log line, so it has to contain its phrase. Both are
 matched exactly as written, including case. Quotes keep the spaces at the ends of a text. A comment
 needs a line of its own, since a `#` after a phrase is part of the phrase.
 
+One `finish:` line may give a text that a whole burn-in prints. It's read and matched as a phrase
+is, but makes no finding. A board whose log lacks it gets the note `burn-in didn't finish`, and
+can't pass. Without that line, a board that hangs passes, since it prints no fault.
+
 ## The logs
 Logs have to be plain text. The common kinds of compressed and wide text are refused, but any other
-file is searched as it is, and would pass.
+file is searched as it is, and would pass if the catalog has no `finish:` line.
 
 Every NUL is dropped from a line, and then, in one pass, every color code: ESC, `[`, any number of
 digits and semicolons, and `m`. What's left is the line for every purpose, including the evidence.

@@ -7,3 +7,6 @@ warning: Corrected ECC error
 warning: Link is Down
   benign: Link is Down (loopback test)
 info: Power cycle
+
+# The last thing that the burn-in script prints
+finish: Burn-in complete

@@ -12,11 +12,18 @@ pub table Verdict | label: Str {
 }
 
 // What a whole log showed. The findings' starts count from `first_stamp`.
-pub data Board { findings: List<Finding>, first_stamp: Moment?, is_blank: Bool }
+pub data Board {
+  findings: List<Finding>,
+  first_stamp: Moment?,
+  is_blank: Bool,
+  is_unfinished: Bool,
+}
 
-// The counts add up to the matches in the lines that aren't excused, and blank means blank.
+// The counts add up to the matches in the lines that aren't excused, blank means blank, and
+// unfinished means that no line holds the finish text.
 pub spec fn Board.accounts_for(self, lines: [List<u8>], search: Matcher) -> Bool {
   @is_blank == are_blank(lines)
+    and @is_unfinished == are_unfinished(lines, search)
     and (every finding in @findings { finding.count >= 1 and finding.phrase < search.phrases.size })
     and if search.is_search_exact() {
       every id, phrase in search.phrases {
@@ -35,6 +42,10 @@ spec fn are_blank(lines: [List<u8>]) -> Bool {
   }
 }
 
+spec fn are_unfinished(lines: [List<u8>], search: Matcher) -> Bool {
+  search.finish_text is some(text) and every line in lines { not line.contains(text) }
+}
+
 // A log that's being read. `elapsed` is the time from its first timestamp to its latest, so a line
 // without one takes the time of the one before it, or else of the first.
 pub type Scan {
@@ -43,6 +54,7 @@ pub type Scan {
   first_stamp: Moment? = none,
   elapsed: Duration = 0s,
   is_blank: Bool = true,
+  has_finish_text: Bool = false,
   pub readonly lines: ProofOnly<List<List<u8>>> = proof_only([]),
 }
 
@@ -51,6 +63,7 @@ pub spec fn Scan.window(self) -> Window { @tally.window }
 pub spec fn Scan.accounts_for_its_lines(self, search: Matcher) -> Bool {
   opaque
   @is_blank == are_blank(@lines)
+    and @is_unfinished(search) == are_unfinished(@lines, search)
     and (every id: PhraseId { id < search.phrases.size or @tally.counted(id) == 0 })
     and if search.is_search_exact() {
       every id, phrase in search.phrases { @tally.counted(id) == count_in(@lines, phrase) }
@@ -58,7 +71,7 @@ pub spec fn Scan.accounts_for_its_lines(self, search: Matcher) -> Bool {
 }
 
 pub fn Scan.new(window: Window) -> Scan {
-  claim result.is_blank and result.lines.is_empty()
+  claim result.is_blank and not result.has_finish_text and result.lines.is_empty()
   claim result.window() == window
   claim every phrase: PhraseId { result.tally.counted(phrase) == 0 }
 
@@ -79,6 +92,10 @@ pub fn Scan.add_line(edit self, search: Matcher, line: [u8]) {
   @lines = proof_only(@lines + [line])
   @line_count += 1
   if @is_blank { @is_blank = line.all(byte => byte <= ' ') }
+  if not @has_finish_text and search.finish_text is some(text) {
+    @has_finish_text = line.contains(text)
+  }
+
   if stamps.time_of(line) is some(stamp) {
     first = @first_stamp else stamp
     @first_stamp = first
@@ -102,9 +119,13 @@ pub fn Scan.add_line(edit self, search: Matcher, line: [u8]) {
   }
 }
 
-pub fn Scan.finish(self) -> Board {
+fn Scan.is_unfinished(self, search: Matcher) -> Bool {
+  search.finish_text is not none and not @has_finish_text
+}
+
+pub fn Scan.finish(self, search: Matcher) -> Board {
   claim findings.are_spaced(result.findings, @window())
-  claim result.is_blank == @is_blank
+  claim result.is_blank == @is_blank and result.is_unfinished == @is_unfinished(search)
   claim every finding in result.findings {
     1 <= finding.count <= findings.total(result.findings, finding.phrase)
   }
@@ -113,7 +134,12 @@ pub fn Scan.finish(self) -> Board {
     findings.total(result.findings, phrase) == @tally.counted(phrase)
   }
 
-  Board { findings: @tally.findings(), first_stamp: @first_stamp, is_blank: @is_blank }
+  Board {
+    findings: @tally.findings(),
+    first_stamp: @first_stamp,
+    is_blank: @is_blank,
+    is_unfinished: @is_unfinished(search),
+  }
 }
 
 pub fn Board.verdict(self, phrases: [Phrase]) -> Verdict {
@@ -121,12 +147,14 @@ pub fn Board.verdict(self, phrases: [Phrase]) -> Verdict {
   claim (result == :failed)
     == any finding in @findings { phrases[finding.phrase].severity == :critical }
 
-  // A board that's silent, or that showed anything worse than information, never passes.
+  // A board that's silent or hung, or that showed anything worse than information, never passes.
   claim (result == :passed)
-    == (not @is_blank and every finding in @findings { phrases[finding.phrase].severity == :info })
+    == (not @is_blank
+      and not @is_unfinished
+      and every finding in @findings { phrases[finding.phrase].severity == :info })
 
   if @has_finding(phrases, :critical) { return :failed }
-  if @has_finding(phrases, :warning) or @is_blank { :watched } else { :passed }
+  if @has_finding(phrases, :warning) or @is_blank or @is_unfinished { :watched } else { :passed }
 }
 
 // A faulty board isn't shipped, and a sound one isn't scrapped: the verdict, in terms of the log.
@@ -136,7 +164,16 @@ pub proof fn verdict_follows_the_log(log: Board, lines: [List<u8>], search: Matc
     == any phrase in search.phrases { phrase.severity == :critical and is_in(lines, phrase) }
   claim (log.verdict(search.phrases) == :passed)
     == (not are_blank(lines)
+      and not are_unfinished(lines, search)
       and every phrase in search.phrases { phrase.severity == :info or not is_in(lines, phrase) })
+}
+
+// A board that hung isn't shipped, however the search for faults behaves.
+pub proof fn no_pass_without_finishing(log: Board, lines: [List<u8>], search: Matcher) {
+  require log.accounts_for(lines, search)
+  claim if log.verdict(search.phrases) == :passed and search.finish_text is some(text) {
+    any line in lines { line.contains(text) }
+  }
 }
 
 spec fn is_in(lines: [List<u8>], phrase: Phrase) -> Bool {

@@ -4,10 +4,10 @@ fn scanned(log: Str) -> Board {
   search = Matcher.of(catalog.parse(source)) else panic("the catalog is small")
   var scan = Scan(5m)
   for line in log.lines() { scan.add_line(search, line) }
-  scan.finish()
+  scan.finish(search)
 }
 
-fn verdict_of(log: Str) -> Verdict { scanned(log).verdict(catalog.parse(source)) }
+fn verdict_of(log: Str) -> Verdict { scanned(log).verdict(catalog.parse(source).phrases) }
 
 expect verdict_of("all is well") == :passed
 expect verdict_of("boot\ntest panic\n\n") == :passed

@@ -4,6 +4,7 @@
 //     critical: Uncorrectable ECC error
 //       benign: EINJ test: Uncorrectable ECC error
 //     warning: " CE "
+//     finish: Burn-in complete
 import unicode
 
 // The most severe comes first.
@@ -12,16 +13,21 @@ pub type Severity = critical | warning | info
 // `benign` lists the contexts that excuse this phrase. Each is a text that contains it.
 pub data Phrase { text: Text, severity: Severity, benign: List<Text> = [] }
 
+// If there's a `finish_text`, a log that lacks it is from a burn-in that didn't finish.
+pub data Catalog { phrases: List<Phrase>, finish_text: Text? = none }
+
 // A phrase's position in its catalog.
 pub type PhraseId = Size
 
 pub table Mistake   | message: LogLine {
   odd_line_break    | "each line has to end with LF or CR LF"
-  unknown_label     | "expected critical:, warning:, info: or benign:, and then some text"
+  unknown_label     | "expected critical:, warning:, info:, benign: or finish:, and then some text"
   no_text           | "there's no text after the colon"
   repeated_phrase   | "this phrase is already in the catalog"
   orphan_context    | "a benign context has to come after its phrase"
   unrelated_context | "this context doesn't contain its phrase, so it could never excuse it"
+  repeated_finish   | "the catalog already has a finish: line"
+  finish_context    | "a benign context has to come after its phrase, with no finish: line between"
 }
 
 pub type Invalid = line(number: Int, mistake: Mistake) | no_phrases
@@ -42,22 +48,30 @@ spec fn is_well_formed(phrases: [Phrase]) -> Bool {
   }
 }
 
-pub fn parse(source: Str) -> List<Phrase> {
-  claim if succeeds { not result.is_empty() and is_well_formed(result) }
+// The entries that have been read so far. `is_after_finish` lasts until the next phrase.
+type Parser { phrases: List<Phrase> = [], finish_text: Text? = none, is_after_finish: Bool = false }
 
-  var phrases = List<Phrase>()
+pub fn parse(source: Str) -> Catalog {
+  claim if succeeds {
+    not result.phrases.is_empty() and is_well_formed(result.phrases)
+  }
+
+  // Any line would hold an empty text, so a hung board would pass.
+  claim if succeeds and result.finish_text is some(text) { not text.is_empty() }
+
+  var parser = Parser {}
   for index, line in source.trim_prefix("\u{feff}").lines() {
-    invariant is_well_formed(phrases)
+    invariant is_well_formed(parser.phrases)
 
     entry = unicode.trim(line)
     if hides_a_line(entry) { fail Invalid.line(index + 1, :odd_line_break) }
     if entry.is_empty() or entry.starts_with("#") { continue }
-    add_entry(edit phrases, entry) catch mistake { fail Invalid.line(index + 1, mistake) }
+    parser.add_entry(entry) catch mistake { fail Invalid.line(index + 1, mistake) }
   }
 
   // An empty catalog would pass every board.
-  if phrases.is_empty() { fail Invalid.no_phrases }
-  phrases
+  if parser.phrases.is_empty() { fail Invalid.no_phrases }
+  Catalog { phrases: parser.phrases, finish_text: parser.finish_text }
 }
 
 // An editor may show what follows one of these breaks as a line of its own, but it would be read as
@@ -68,22 +82,32 @@ fn hides_a_line(entry: Str) -> Bool {
   })
 }
 
-fn add_entry(edit phrases: List<Phrase>, entry: Str) {
+fn Parser.add_entry(edit self, entry: Str) {
   (label, some(rest)) = entry.cut(':') else fail Mistake.unknown_label
   text = unquoted(unicode.trim(rest))
-  if label == "benign" { return add_context(edit phrases, text) }
+  if label == "benign" { return @add_context(text) }
+  if label == "finish" { return @add_finish(text) }
 
   severity = Severity.from_name(label) else fail Mistake.unknown_label
   if text.is_empty() { fail Mistake.no_text }
-  if phrases.any(phrase => phrase.text == text) { fail Mistake.repeated_phrase }
-  phrases.push(Phrase { text, severity })
+  if @phrases.any(phrase => phrase.text == text) { fail Mistake.repeated_phrase }
+  @phrases.push(Phrase { text, severity })
+  @is_after_finish = false
 }
 
-fn add_context(edit phrases: List<Phrase>, context: Str) {
-  edit phrase = phrases.last() else fail Mistake.orphan_context
+fn Parser.add_context(edit self, context: Str) {
+  if @is_after_finish { fail Mistake.finish_context }
+  edit phrase = @phrases.last() else fail Mistake.orphan_context
   if context.is_empty() { fail Mistake.no_text }
   if not context.contains(phrase.text) { fail Mistake.unrelated_context }
   phrase.benign.push(context)
+}
+
+fn Parser.add_finish(edit self, text: Str) {
+  if @finish_text is not none { fail Mistake.repeated_finish }
+  if text.is_empty() { fail Mistake.no_text }
+  @finish_text = text
+  @is_after_finish = true
 }
 
 // Quotes around a text keep the spaces at its ends.

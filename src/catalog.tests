@@ -9,7 +9,7 @@ test "reads each phrase with its severity and its contexts" {
     info: boot #2
     """
 
-  expect parse(source) == [
+  expect parse(source).phrases == [
     Phrase {
       text: "ECC error",
       severity: :critical,
@@ -21,19 +21,19 @@ test "reads each phrase with its severity and its contexts" {
 }
 
 test "reads a file that was saved on Windows" {
-  expect parse("\u{feff}info: a\r\ninfo: b\r\n").map(phrase => phrase.text) == ["a", "b"]
+  expect parse("\u{feff}info: a\r\ninfo: b\r\n").phrases.map(phrase => phrase.text) == ["a", "b"]
 }
 
 test "only quotes keep the spaces around a text, of whatever kind" {
   space = each("\u{a0}", "\u{2009}", "\u{3000}")
-  expect parse("critical:{space}ECC error{space}")[0].text == "ECC error"
-  expect parse("{space}critical: \"ECC{space}\"{space}")[0].text == "ECC{space}"
+  expect parse("critical:{space}ECC error{space}").phrases[0].text == "ECC error"
+  expect parse("{space}critical: \"ECC{space}\"{space}").phrases[0].text == "ECC{space}"
 }
 
-expect parse(`info: " CE "`)[0].text == " CE "
-expect parse(`info: ""quoted""`)[0].text == `"quoted"`
-expect parse(`info: "sda" is gone`)[0].text == `"sda" is gone`
-expect parse(`info: "`)[0].text == `"`
+expect parse(`info: " CE "`).phrases[0].text == " CE "
+expect parse(`info: ""quoted""`).phrases[0].text == `"quoted"`
+expect parse(`info: "sda" is gone`).phrases[0].text == `"sda" is gone`
+expect parse(`info: "`).phrases[0].text == `"`
 
 expect parse("ECC error") fails Invalid.line(1, :unknown_label)
 expect parse("# a\n\nfatal: ECC error") fails Invalid.line(3, :unknown_label)
@@ -44,6 +44,20 @@ expect parse("critical: a\ninfo: a") fails Invalid.line(2, :repeated_phrase)
 expect parse("benign: a") fails Invalid.line(1, :orphan_context)
 expect parse("critical: a\ninfo: b\nbenign: no a") fails Invalid.line(3, :unrelated_context)
 expect parse("# nothing yet\n") fails Invalid.no_phrases
+
+test "a finish: line may come anywhere that doesn't part a context from its phrase" {
+  entries: List<Text> = ["info: a", "benign: no a", "info: b", "benign: no b"]
+  at = each(0, 2, 4)
+  source = (entries[..at] + ["finish: done"] + entries[at..]).join("\n")
+  expect parse(source) == Catalog { ..parse(entries.join("\n")), finish_text: "done" }
+}
+
+expect parse("info: a\nfinish: \" done \"").finish_text == " done "
+expect parse("info: a\nfinish:") fails Invalid.line(2, :no_text)
+expect parse("finish: a\ninfo: b\nfinish: a") fails Invalid.line(3, :repeated_finish)
+expect parse("info: a\nfinish: b\n\n# c\nbenign: no a b") fails Invalid.line(5, :finish_context)
+expect parse("finish: a\nbenign: no a") fails Invalid.line(2, :finish_context)
+expect parse("finish: a") fails Invalid.no_phrases
 
 // These are the characters that mean something in a catalog, and two that don't.
 table Mark | text: Str {
@@ -76,7 +90,7 @@ test "no phrase, severity or context is lost or changed" (first: Draft, rest: Li
     for context in benign { source.add(entry_for("\tbenign", context, draft.is_quoted)) }
   }
 
-  expect parse(source) == expected
+  expect parse(source) == Catalog { phrases: expected }
 }
 
 // All that Unicode counts as the end of a line, and that an editor may show as one.
@@ -107,10 +121,10 @@ test "a catalog is read as an editor shows it, or else refused" (rows: List<(Row
     if row is :bare | :quoted { expected.push("fault {number}") }
   }
 
-  phrases = parse(source) catch _ {
+  parsed = parse(source) catch _ {
     expect expected.is_empty() or rows.any(((_, ending)) => ending is not :lf | :cr_lf)
     return
   }
 
-  expect phrases.map(phrase => phrase.text) == expected
+  expect parsed.phrases.map(phrase => phrase.text) == expected
 }

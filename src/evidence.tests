@@ -6,7 +6,7 @@ fn chosen_lines(found: [(PhraseId, Int)]) -> List<Int> {
     Finding { phrase, start: 0s, line_number, quote: "", count: 1 }
   })
 
-  choose(listed, catalog.parse(source)).map(finding => finding.line_number)
+  choose(listed, catalog.parse(source).phrases).map(finding => finding.line_number)
 }
 
 test "the five worst lines are chosen" {
@@ -21,7 +21,7 @@ test "a phrase or a line is only shown once" {
 test "two faults that are far apart in one line are both shown" {
   first = Finding { phrase: 1, start: 0s, line_number: 1, quote: "b...", count: 1 }
   second = Finding { ..first, phrase: 2, quote: "...c" }
-  expect choose([first, second], catalog.parse(source)) == [first, second]
+  expect choose([first, second], catalog.parse(source).phrases) == [first, second]
 }
 
 expect chosen_lines([]) == []

@@ -70,7 +70,7 @@ pub fn scan_log(file: cli.File, search: Matcher, window: Window) -> Board {
   }
 
   if searched > 0 { add_clean_line(edit scan, search, reader.buffered()) }
-  scan.finish()
+  scan.finish(search)
 }
 
 // The scan never sees a line's noise, so nothing that it works out can depend on it.

@@ -33,16 +33,18 @@ fn load_catalog(file: cli.File) -> Matcher {
   // The search is for all that was parsed from this file.
   claim if succeeds {
     any io.read_text(path, _) returned source {
-      path.display() == file.path().display() and catalog.parse(source) returns result.phrases
+      path.display() == file.path().display()
+        and catalog.parse(source) returns parsed
+        and result.is_for(parsed)
     }
   }
 
   source = io.read_text(file.path()) catch e { fail BadCatalog { message: "{e.unquoted()}" } }
-  phrases = catalog.parse(source) catch e {
+  parsed = catalog.parse(source) catch e {
     fail BadCatalog { message: "{file.text()}: {e.message()}" }
   }
 
-  Matcher.of(phrases) else fail BadCatalog { message: "{file.text()}: too large to search" }
+  Matcher.of(parsed) else fail BadCatalog { message: "{file.text()}: too large to search" }
 }
 
 fn read_entry(file: cli.File, search: Matcher, window: Window) -> Entry {

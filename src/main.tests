@@ -213,6 +213,63 @@ test "a board that hangs doesn't pass, if the catalog says how burn-in ends" wit
   })
 }
 
+test "the finish text may be a phrase too, and a # may be part of a phrase" with scenarios {
+  source = """
+    critical: "CPU #3 stuck"
+    critical: #GP fault
+    warning: Oops [#1]
+    info: Burn-in complete
+    finish: Burn-in complete
+    """
+
+  stdout = """
+    FAIL a.log
+      critical  2027-01-06T08:00:00Z  1x  line 1  CPU #3 stuck
+      info      2027-01-07T08:00:00Z  1x  line 2  Burn-in complete
+      > 1: [2027-01-06 08:00:00] CPU #3 stuck
+      > 2: [2027-01-07 08:00:00] Burn-in complete
+
+    1 board: 1 fail, 0 watch, 0 pass
+
+    """
+
+  with_tool(() => {
+    write_file("faults", source)
+    write_file(
+      "a.log",
+      "[2027-01-06 08:00:00] CPU #3 stuck\n[2027-01-07 08:00:00] Burn-in complete\n",
+    )
+
+    expect run_command("-c faults a.log") == CommandResult { exit_code: 1, stdout }
+  })
+}
+
+test "only the whole finish text, on one line, finishes a burn-in" with scenarios {
+  with_tool(() => {
+    write_file("faults", "critical: Kernel panic\nfinish: Burn-in complete")
+    write_file("odd", each("Burn-in complet", "burn-in complete", "Burn-in \ncomplete"))
+    expect run_command("-c faults odd").stdout.starts_with("WATCH odd\n")
+  })
+}
+
+// Expects the catalog to be refused, with a message that begins as given.
+fn check_refusal(source: Str, message: Str) {
+  with_tool(() => {
+    write_file("faults", source)
+    write_file("a.log", "[2027-01-06 08:00:00] Kernel panic - not syncing\n")
+    run = run_command("-c faults a.log")
+    expect run.exit_code == 2 and run.stdout == ""
+    expect run.stderr.starts_with("triage: faults: {message}")
+  })
+}
+
+test "a context can't follow the finish: line" with scenarios {
+  check_refusal(
+    "critical: Kernel panic\nfinish: Burn-in complete\n  benign: no Kernel panic\n",
+    "line 3: a benign context has to come after its phrase",
+  )
+}
+
 test "a byte-order mark doesn't hide the first timestamp" with scenarios {
   with_tool(() => {
     write_file("marked", "\u{feff}2027-01-06 08:00:00 reboot")

@@ -1,6 +1,6 @@
 // Searches a line for all of a catalog's phrases and benign contexts in one pass.
 import extra/multi_search
-import ./catalog { Phrase, PhraseId }
+import ./catalog { Catalog, Phrase, PhraseId }
 import ./excuses { Match }
 
 part proofs/matcher
@@ -35,6 +35,7 @@ data Hit { needle: Int, end: Int }
 // `texts` and `roles` have an item for each of the searcher's needles.
 pub type Matcher {
   pub readonly phrases: List<Phrase>,
+  pub readonly finish_text: Text?,
   searcher: multi_search.Searcher,
   texts: List<Text>,
   roles: List<List<Role>>,
@@ -55,10 +56,15 @@ spec fn are_roles_of(text: Str, roles: [Role], phrases: [Phrase]) -> Bool {
   }
 }
 
-// Returns none if the catalog is too large to search for.
-pub fn Matcher.of(phrases: [Phrase]) -> Matcher? {
-  claim if result is some(matcher) { matcher.phrases == phrases }
+pub spec fn Matcher.is_for(self, wanted: Catalog) -> Bool {
+  @phrases == wanted.phrases and @finish_text == wanted.finish_text
+}
 
+// Returns none if the catalog is too large to search for.
+pub fn Matcher.of(wanted: Catalog) -> Matcher? {
+  claim if result is some(matcher) { matcher.is_for(wanted) }
+
+  phrases = wanted.phrases
   var roles = Map<Text, List<Role>>()
   for id, phrase in phrases {
     invariant every text, listed in roles { are_roles_of(text, listed, phrases[..id]) }
@@ -90,7 +96,7 @@ pub fn Matcher.of(phrases: [Phrase]) -> Matcher? {
   texts = roles.keys()
   needles = texts.map(text => text.bytes)
   searcher = try multi_search.compile(needles, :overlapping, ignore_case: false)
-  Matcher { phrases, searcher, texts, roles: roles.values() }
+  Matcher { phrases, finish_text: wanted.finish_text, searcher, texts, roles: roles.values() }
 }
 
 // multi_search isn't proved to find overlapping matches, so the claims that need it say so by this.

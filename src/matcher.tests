@@ -62,7 +62,7 @@ fn check_against_plain_search(phrases: [Phrase], line: [u8]) {
     }
   }
 
-  matcher = Matcher.of(phrases) else panic("the catalog is small")
+  matcher = Matcher.of(Catalog { phrases }) else panic("the catalog is small")
   found = matcher.faults_in(line).map(fault => (Int(fault.phrase), fault.start, fault.end))
   expect found.sorted() == expected
 }

@@ -73,7 +73,9 @@ fn section(entry: Entry, phrases: [Phrase]) -> List<Text> {
     spec severities = log.findings.map(finding => phrases[finding.phrase].severity)
     result[0].starts_with("FAIL ") == severities.has(:critical)
       and result[0].starts_with("PASS ")
-        == (not log.is_blank and severities.all(severity => severity == :info))
+        == (not log.is_blank
+          and not log.is_unfinished
+          and severities.all(severity => severity == :info))
   }
 
   match entry.outcome {
@@ -90,8 +92,15 @@ fn section(entry: Entry, phrases: [Phrase]) -> List<Text> {
 }
 
 fn notes(log: Board) -> List<Text> {
-  if log.is_blank { return ["  note: the log is blank"] }
-  if log.first_stamp is none { ["  note: no timestamps, so all repeats collapse"] } else { [] }
+  var lines = List<Text>()
+  if log.is_blank {
+    lines.push("  note: the log is blank")
+  } else if log.first_stamp is none {
+    lines.push("  note: no timestamps, so all repeats collapse")
+  }
+
+  if log.is_unfinished { lines.push("  note: burn-in didn't finish") }
+  lines
 }
 
 fn finding_rows(log: Board, phrases: [Phrase]) -> List<List<Text>> {
