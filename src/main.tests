@@ -270,6 +270,19 @@ test "a context can't follow the finish: line" with scenarios {
   )
 }
 
+test "a slip in the catalog doesn't silently switch a phrase off" with scenarios {
+  (source, message) = each(
+    (
+      "warning: Link is Down\ncritical: Kernel panic  # always fatal\n",
+      "line 2: move the comment to a line of its own, or quote the text",
+    ),
+    ("critical: Kernel panic\n  benign: Kernel panic\n", "line 2: this context is the same"),
+    ("# Boot\nwarning: Link is Down\ncritical: \u{1b}[31mFAILED\n", "line 3: this text has a NUL"),
+  )
+
+  check_refusal(source, message)
+}
+
 test "a byte-order mark doesn't hide the first timestamp" with scenarios {
   with_tool(() => {
     write_file("marked", "\u{feff}2027-01-06 08:00:00 reboot")
