@@ -6,6 +6,8 @@
 //     warning: " CE "
 //     finish: Burn-in complete
 import unicode
+import ./matcher
+import ./noise
 
 // The most severe comes first.
 pub type Severity = critical | warning | info
@@ -48,6 +50,12 @@ spec fn is_well_formed(phrases: [Phrase]) -> Bool {
   }
 }
 
+// A line that has just the phrase counts as a fault, and each context can be found in a log.
+spec fn is_switched_on(phrase: Phrase) -> Bool {
+  matcher.unexcused_starts(phrase, noise.cleaned(phrase.text)).has(0)
+    and every context in phrase.benign { noise.cleaned(context) == context }
+}
+
 // The entries that have been read so far. `is_after_finish` lasts until the next phrase.
 type Parser { phrases: List<Phrase> = [], finish_text: Text? = none, is_after_finish: Bool = false }
 
@@ -56,8 +64,14 @@ pub fn parse(source: Str) -> Catalog {
     not result.phrases.is_empty() and is_well_formed(result.phrases)
   }
 
+  claim if succeeds {
+    every phrase in result.phrases { is_switched_on(phrase) }
+  }
+
   // Any line would hold an empty text, so a hung board would pass.
-  claim if succeeds and result.finish_text is some(text) { not text.is_empty() }
+  claim if succeeds and result.finish_text is some(text) {
+    not text.is_empty() and noise.cleaned(text) == text
+  }
 
   var parser = Parser {}
   for index, line in source.trim_prefix("\u{feff}").lines() {

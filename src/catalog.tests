@@ -128,3 +128,16 @@ test "a catalog is read as an editor shows it, or else refused" (rows: List<(Row
 
   expect parsed.phrases.map(phrase => phrase.text) == expected
 }
+
+// All that Unicode counts as a space, and that doesn't end a line.
+const spaces = " \t\u{a0}\u{1680}\u{2000}\u{2007}\u{200a}\u{202f}\u{205f}\u{3000}"
+
+test "a comment never becomes part of a text" (words: Marks, remark: Marks) {
+  label = each("critical", "benign", "finish")
+  text = each("a{spelled(words)}b", "\"a{spelled(words)}b\"")
+  for space in spaces.chars {
+    // The period is there because a text that begins and ends with a quote is a quoted text.
+    source = "warning: a\n{label}: {text}{space}#{spelled(remark)}."
+    expect parse(source) fails Invalid.line(2, _)
+  }
+}
