@@ -1,9 +1,6 @@
 # Notes
 
 ## Open questions
-- **Should a catalog be refused if it seems to switch a phrase off?** A context that's the same as
-  its phrase excuses every match. In `critical: ECC error  # memory`, the comment is part of the
-  phrase, which then never matches. Both are accepted, since either could be meant.
 - **Can a benign context span lines?** The spec ignores a fault that lies "wholly inside a match" of
   a context, so a context is taken to be a longer piece of literal text on the same line, such as
   `EINJ test: injected ECC error`. If the injection test only prints a banner before and after its
@@ -61,6 +58,7 @@
   phrase. So is one with a lone CR, or another line break that isn't LF, between two pieces of text.
 - The `finish:` line may be anywhere in the catalog. A second one is refused, and so is a `benign:`
   line that comes after it with no phrase between them.
-- Spaces of any kind, such as no-break spaces, are dropped from the ends of an unquoted text.
+- Spaces of any kind, such as no-break spaces, are dropped from the ends of an unquoted text. One
+  just before a `#` in what's left gets the catalog refused.
 - The window has to be longer than zero.
 - An option that's given twice is refused, so there's only ever one catalog.

@@ -46,9 +46,12 @@ closed pipe, as after `| head`, ends it with 141.
     finish: Burn-in complete
 
 Each phrase is `critical`, `warning` or `info`, and is followed by its benign contexts, if it has
-any. A context is a longer piece of the same log line, so it has to contain its phrase. Both are
-matched exactly as written, including case. Quotes keep the spaces at the ends of a text. A comment
-needs a line of its own, since a `#` after a phrase is part of the phrase.
+any. A context is a longer piece of the same log line, so it has to contain its phrase and more.
+Both are matched exactly as written, including case. Quotes keep the spaces at the ends of a text.
+
+A comment needs a line of its own. A text with a `#` after a space is refused unless it's quoted, as
+in `"CPU #3 stuck"`, though `#GP fault` and `Oops [#1]` need no quotes. A text that holds a NUL or a
+color code is refused too, since those are dropped from logs.
 
 One `finish:` line may give a text that a whole burn-in prints. It's read and matched as a phrase
 is, but makes no finding. A board whose log lacks it gets the note `burn-in didn't finish`, and

@@ -25,9 +25,12 @@ pub table Mistake   | message: LogLine {
   odd_line_break    | "each line has to end with LF or CR LF"
   unknown_label     | "expected critical:, warning:, info:, benign: or finish:, and then some text"
   no_text           | "there's no text after the colon"
+  trailing_comment  | "move the comment to a line of its own, or quote the text if the # is part of it"
+  noisy_text        | "this text has a NUL or a color code, and those are dropped from logs"
   repeated_phrase   | "this phrase is already in the catalog"
   orphan_context    | "a benign context has to come after its phrase"
   unrelated_context | "this context doesn't contain its phrase, so it could never excuse it"
+  bare_context      | "this context is the same as its phrase, so it would excuse every match"
   repeated_finish   | "the catalog already has a finish: line"
   finish_context    | "a benign context has to come after its phrase, with no finish: line between"
 }
@@ -98,34 +101,46 @@ fn hides_a_line(entry: Str) -> Bool {
 
 fn Parser.add_entry(edit self, entry: Str) {
   (label, some(rest)) = entry.cut(':') else fail Mistake.unknown_label
-  text = unquoted(unicode.trim(rest))
-  if label == "benign" { return @add_context(text) }
-  if label == "finish" { return @add_finish(text) }
+  if label == "benign" { return @add_context(rest) }
+  if label == "finish" { return @add_finish(rest) }
 
   severity = Severity.from_name(label) else fail Mistake.unknown_label
-  if text.is_empty() { fail Mistake.no_text }
+  text = read_text(rest)
   if @phrases.any(phrase => phrase.text == text) { fail Mistake.repeated_phrase }
   @phrases.push(Phrase { text, severity })
   @is_after_finish = false
 }
 
-fn Parser.add_context(edit self, context: Str) {
+fn Parser.add_context(edit self, written: Str) {
   if @is_after_finish { fail Mistake.finish_context }
   edit phrase = @phrases.last() else fail Mistake.orphan_context
-  if context.is_empty() { fail Mistake.no_text }
+  context = read_text(written)
   if not context.contains(phrase.text) { fail Mistake.unrelated_context }
+  if context == phrase.text { fail Mistake.bare_context }
   phrase.benign.push(context)
 }
 
-fn Parser.add_finish(edit self, text: Str) {
+fn Parser.add_finish(edit self, written: Str) {
   if @finish_text is not none { fail Mistake.repeated_finish }
-  if text.is_empty() { fail Mistake.no_text }
-  @finish_text = text
+  @finish_text = read_text(written)
   @is_after_finish = true
 }
 
-// Quotes around a text keep the spaces at its ends.
-fn unquoted(text: Str) -> Str {
-  opened = text.strip_prefix(`"`) else return text
-  opened.strip_suffix(`"`) else text
+// Reads what follows a label's colon. Quotes keep the spaces at a text's ends, and any # in it.
+fn read_text(written: Str) -> Str {
+  trimmed = unicode.trim(written)
+  quoted = between_quotes(trimmed)
+  if quoted is none and has_comment(trimmed) { fail Mistake.trailing_comment }
+
+  text = quoted else trimmed
+  if text.is_empty() { fail Mistake.no_text }
+  if noise.clean(text) != text.bytes { fail Mistake.noisy_text }
+  text
+}
+
+fn between_quotes(text: Str) -> Str? { (try text.strip_prefix(`"`)).strip_suffix(`"`) }
+
+fn has_comment(text: Str) -> Bool {
+  chars = text.char_list()
+  any at in 1..chars.size { chars[at] == '#' and chars[at - 1].is_space() }
 }

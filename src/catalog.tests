@@ -6,7 +6,7 @@ test "reads each phrase with its severity and its contexts" {
       benign: no ECC error found
 
     warning: link down
-    info: boot #2
+    info: "boot #2"
     """
 
   expect parse(source).phrases == [
@@ -45,6 +45,20 @@ expect parse("benign: a") fails Invalid.line(1, :orphan_context)
 expect parse("critical: a\ninfo: b\nbenign: no a") fails Invalid.line(3, :unrelated_context)
 expect parse("# nothing yet\n") fails Invalid.no_phrases
 
+expect parse("info: boot #2") fails Invalid.line(1, :trailing_comment)
+expect parse("info: a\nbenign: \"a\"") fails Invalid.line(2, :bare_context)
+expect parse("info: a\nbenign: \"a \"").phrases[0].benign == ["a "]
+
+test "a text may have an escape, but not a NUL or a color code" {
+  label = each("critical", "benign", "finish")
+  quote = each("", `"`)
+  for dropped in ["\u{0}", "\u{1b}[m", "\u{1b}[1;31m", "\u{1b}[3\u{0}1m"] {
+    expect parse("info: a\n{label}: {quote}a{dropped}{quote}") fails Invalid.line(2, :noisy_text)
+  }
+
+  expect parse("info: a\n{label}: {quote}a\u{1b}[2J\u{1b}[31{quote}\n# \u{1b}[m") succeeds
+}
+
 test "a finish: line may come anywhere that doesn't part a context from its phrase" {
   entries: List<Text> = ["info: a", "benign: no a", "info: b", "benign: no b"]
   at = each(0, 2, 4)
@@ -75,7 +89,8 @@ data Draft { severity: Severity, marks: Marks, around: List<(Marks, Marks)>, is_
 fn spelled(marks: [Mark]) -> Text { marks.map(mark => mark.text).join("") }
 
 fn entry_for(label: Str, text: Str, is_quoted: Bool) -> Text {
-  needs_quotes = text != text.trim() or (text.starts_with(`"`) and text.ends_with(`"`))
+  needs_quotes =
+    text != text.trim() or text.contains(" #") or (text.starts_with(`"`) and text.ends_with(`"`))
   if is_quoted or needs_quotes { "{label}: \"{text}\"\n" } else { "{label}:{text} \r\n" }
 }
 
@@ -83,7 +98,8 @@ test "no phrase, severity or context is lost or changed" (first: Draft, rest: Li
   var source = "", expected = List<Phrase>()
   for number, draft in [first] + rest {
     text = "{spelled(draft.marks)}{number}{spelled(draft.marks.reversed())}"
-    benign = draft.around.map(((before, after)) => spelled(before) + text + spelled(after))
+    var benign = draft.around.map(((before, after)) => spelled(before) + text + spelled(after))
+    benign.retain(context => context != text)  // Such a context is refused.
     expected.push(Phrase { text, severity: draft.severity, benign })
 
     source.add(entry_for(draft.severity.name, text, draft.is_quoted) + "\n # critical: b\n")
