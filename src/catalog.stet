@@ -59,6 +59,19 @@ spec fn is_switched_on(phrase: Phrase) -> Bool {
     and every context in phrase.benign { noise.cleaned(context) == context }
 }
 
+spec fn has_no_slip(phrase: Phrase) -> Bool {
+  not phrase.text.is_empty()
+    and noise.cleaned(phrase.text) == phrase.text
+    and every context in phrase.benign {
+      context.size > phrase.text.size and noise.cleaned(context) == context
+    }
+}
+
+proof fn no_slip_is_enough(phrase: Phrase) {
+  require has_no_slip(phrase)
+  claim is_switched_on(phrase)
+}
+
 // The entries that have been read so far. `is_after_finish` lasts until the next phrase.
 type Parser { phrases: List<Phrase> = [], finish_text: Text? = none, is_after_finish: Bool = false }
 
@@ -79,6 +92,7 @@ pub fn parse(source: Str) -> Catalog {
   var parser = Parser {}
   for index, line in source.trim_prefix("\u{feff}").lines() {
     invariant is_well_formed(parser.phrases)
+    invariant every phrase in parser.phrases { has_no_slip(phrase) }
 
     entry = unicode.trim(line)
     if hides_a_line(entry) { fail Invalid.line(index + 1, :odd_line_break) }
@@ -88,6 +102,7 @@ pub fn parse(source: Str) -> Catalog {
 
   // An empty catalog would pass every board.
   if parser.phrases.is_empty() { fail Invalid.no_phrases }
+  prove every phrase in parser.phrases { is_switched_on(phrase) } by { no_slip_is_enough(phrase) }
   Catalog { phrases: parser.phrases, finish_text: parser.finish_text }
 }
 

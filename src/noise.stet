@@ -1,11 +1,15 @@
 // Drops the NULs and the color codes that a console prints among a line's characters.
 
+part proofs/noise
+
 const escape: u8 = 0x1b
 const beginnings = ascii_set("\u{0}\u{1b}")
 const parameters = ascii_set("0123456789;")
 
 // What's left of a line without its NULs, and then, in one pass, without its color codes.
-pub spec fn cleaned(line: [u8]) -> [u8] { without_colors(line.filter(byte => byte != 0)) }
+pub spec fn cleaned(line: [u8]) -> [u8] { without_colors(without_nuls(line)) }
+
+spec fn without_nuls(bytes: [u8]) -> [u8] { bytes.filter(byte => byte != 0) }
 
 spec fn without_colors(bytes: [u8]) -> [u8] {
   first = bytes.first() else return []
@@ -24,6 +28,7 @@ spec fn is_color_code(bytes: [u8]) -> Bool {
 pub fn may_be_in(line: [u8]) -> Bool {
   claim result or cleaned(line) == line
 
+  proof if not line.has(0) and not line.has(escape) { plain_start_stays(line, line.size) }
   line.find_in(beginnings) is not none
 }
 
@@ -34,17 +39,33 @@ pub fn clean(line: [u8]) -> List<u8> {
 }
 
 fn drop_nuls(line: [u8]) -> List<u8> {
-  var kept = List<u8>()
+  claim result == without_nuls(line)
+
+  var kept = List<u8>(), rest = line
   kept.reserve(line.size)
-  for part in line.split(0) { kept.extend(part) }
+  while rest.find(0) is some(at) {
+    invariant kept + without_nuls(rest) == without_nuls(line)
+
+    prove rest == rest[..at] + [0] + rest[at + 1..]
+    kept.extend(rest[..at])
+    rest = rest[at + 1..]
+  }
+
+  kept.extend(rest)
   kept
 }
 
 fn drop_colors(bytes: [u8]) -> List<u8> {
+  claim result == without_colors(bytes)
+
   var kept = List<u8>(), rest = bytes
   kept.reserve(bytes.size)
   while rest.find(escape) is some(at) {
+    invariant kept + without_colors(rest) == without_colors(bytes)
+
+    proof plain_start_stays(rest, at)
     if color_code_size(rest[at..]) is some(size) {
+      proof leading_code_is_dropped(rest[at..], size)
       kept.extend(rest[..at])
       rest = rest[at + size..]
     } else {
@@ -53,12 +74,19 @@ fn drop_colors(bytes: [u8]) -> List<u8> {
     }
   }
 
+  proof plain_start_stays(rest, rest.size)
   kept.extend(rest)
   kept
 }
 
 // Returns the size of the color code that the bytes begin with.
 fn color_code_size(bytes: [u8]) -> Int? {
+  claim if result is some(size) {
+    0 < size <= bytes.size and is_color_code(bytes[..size])
+  } else {
+    every size in 0..=bytes.size { not is_color_code(bytes[..size]) }
+  }
+
   if not bytes.starts_with([escape, '[']) { return none }
   last = bytes.skip(2, parameters)
   if bytes.get(last) is some('m') { last + 1 } else { none }

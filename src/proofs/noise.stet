@@ -1,0 +1,17 @@
+// How dropping color codes goes through a line, a piece at a time.
+part of noise
+
+proof fn plain_start_stays(bytes: [u8], size: Int) {
+  require 0 <= size <= bytes.size, every i in 0..size { bytes[i] != escape }
+  claim without_colors(bytes) == bytes[..size] + without_colors(bytes[size..])
+  decreases size
+
+  if size > 0 { plain_start_stays(bytes[1..], size - 1) }
+}
+
+proof fn leading_code_is_dropped(bytes: [u8], size: Int) {
+  require 0 <= size <= bytes.size, is_color_code(bytes[..size])
+  claim without_colors(bytes) == without_colors(bytes[size..])
+
+  prove bytes.find('m') == size - 1
+}
