@@ -24,6 +24,23 @@ spec fn is_color_code(bytes: [u8]) -> Bool {
   bytes is [0x1b, '[', .., 'm'] and every i in 2..bytes.size - 1 { bytes[i] is '0'..='9' | ';' }
 }
 
+// Noise hides nothing: wherever it's put in a line with no ESC of its own, just that line is left.
+pub proof fn only_the_text_is_left(pieces: [List<u8>]) {
+  require every piece in pieces { is_noise(piece) or not (piece.has(0) or piece.has(escape)) }
+  claim cleaned(pieces.flat_map(piece => piece))
+    == pieces.flat_map(piece => if is_noise(piece) { [] } else { piece })
+
+  if pieces.first() is some(first) {
+    spec rest = pieces[1..].flat_map(piece => piece)
+    prove pieces == [first] + pieces[1..]
+    prove pieces.flat_map(piece => piece) == first + rest
+    first_piece_is_cleaned(first, rest)
+    only_the_text_is_left(pieces[1..])
+  }
+}
+
+spec fn is_noise(piece: [u8]) -> Bool { piece == [0] or is_color_code(without_nuls(piece)) }
+
 // A quick test, so that most lines needn't be copied.
 pub fn may_be_in(line: [u8]) -> Bool {
   claim result or cleaned(line) == line
