@@ -1,17 +1,10 @@
 # Notes
 
 ## Open questions
-- **Can a benign context span lines?** The spec ignores a fault that lies "wholly inside a match" of
-  a context, so a context is taken to be a longer piece of literal text on the same line, such as
-  `EINJ test: injected ECC error`. If the injection test only prints a banner before and after its
-  errors, those errors count, and the catalog would need a second kind of context.
-- **How does the console server stamp its lines?** The spec doesn't say. ISO 8601 dates and times
-  are read. The kernel's seconds since boot aren't, since they start again at each reboot.
-  Nor are syslog's `Jan  6 08:00:00`, a time after a lone CR in the middle of a
-  line, or an offset after a space, as in `08:00:00 +0100`. None of those changes a verdict or a
-  phrase's total, but they do change the times that are shown and which repeats collapse.
-- **When is a board on watch?** The spec only says when it fails. It's on watch if it has a warning,
-  or if its log is blank, since a board that said nothing for a day hasn't shown that it works.
+- **Should two rarer slips with a comment be refused too?** A text that begins and ends with a quote
+  is a quoted text, so `critical: "Kernel panic"  # or "oops"` is one long phrase that never
+  matches. In `critical: # to do`, the `#` begins the text, as in `#GP fault`, so the comment is the
+  phrase. Both are accepted, since only an unquoted `#` after a space within the text is refused.
 
 ## Rules that must always hold
 1. A fault match is ignored exactly when it lies wholly inside a match of one of its own benign

@@ -69,25 +69,34 @@ A line may begin with a time, such as `[2027-01-06 08:00:00]` or `2027-01-06T08:
 time without an offset is taken as UTC, which the report is in too. A line without a time takes the
 one before it, or else the log's first. If a log has no times, each phrase gets at most one finding.
 
+Only ISO 8601 times are read. Syslog's `Jan  6 08:00:00` and the kernel's seconds since boot aren't,
+and nor is an offset after a space, as in `08:00:00 +0100`. That changes which repeats collapse and
+the times that are shown, but never a verdict or a phrase's total.
+
 ## What's proved, and what's tested
 Proved:
+- Each line loses its NULs and color codes, and nothing else, before it's searched or tested for
+  being blank. Wherever those are put in a line with no ESC of its own, just that line is left.
 - A fault match is ignored exactly when it lies wholly inside a match of one of its own contexts.
 - For each board and phrase, the counts on the findings add up to the matches in the whole log that
   aren't ignored, whatever bytes the log holds and however long its lines are.
 - A board's findings for one phrase start at least a window apart, in whatever order the times come.
 - A board fails exactly when it has a critical finding, which is when its log has a critical match
-  that isn't ignored. It passes exactly when its log isn't blank and all its findings are `info`.
+  that isn't ignored. It passes exactly when its log isn't blank, all its findings are `info`, and
+  one of its lines holds the finish text, if the catalog has one.
 - A log gets no verdict if a read of it fails, or if it's recognized as compressed, UTF-16 or
   UTF-32. Each log that's named is in the report once, whatever happened to the others.
-- Every log is judged by the window and the catalog file in the options, and by all the phrases that
-  were read from that file.
+- Every log is judged by the window and the catalog file in the options, and by all the phrases and
+  the finish text that were read from that file.
 - A board is headed by its own verdict. Its table has one row for each finding, with that finding's
   severity, count and phrase. If it has findings, they give it one to five lines of evidence, and
   the first is from a finding of its worst severity.
 - No name, phrase or log can put a control character or a line break in the report.
 - Once the report is written, the exit code is 2 if a log is unread, or else 1 if a board fails, or
   else 0. If writing it returns an error, the code is 3.
-- A catalog that's accepted has at least one phrase, and none twice.
+- A catalog that's accepted has at least one phrase, and none twice. None is switched off by a
+  context, a NUL or a color code: a line that has just the phrase counts as a fault. Its finish text
+  isn't empty, and neither that nor a context holds anything that's dropped from logs.
 
 Where the proofs stop:
 - What they say of a log's matches supposes that the multi_search library, as the tool sets it up
@@ -98,12 +107,15 @@ Where the proofs stop:
 - They cover a table's rows. Lining those up in columns is only tested.
 - They don't say that a good log or catalog is accepted, or that the tool never panics.
 
-Also only tested: that the catalog and the options are read as written, reading the timestamps and
-giving each match its time, which finding a repeat joins, the times and line numbers that are
-printed, recognizing a log that isn't plain text, which other evidence is shown, how it's quoted,
-and the report's order, notes and totals. The collapsing and the whole tool are compared with plain
-models on generated input. test/racks.py checks the spec's four rules on the printed report, for 200
-boards and 800 phrases, and for fault storms.
+Also only tested: that the catalog, including its `finish:` line, and the options are read as
+written, refusing a comment after a text or a misplaced line, reading the timestamps and giving each
+match its time, which finding a repeat joins, the times and line numbers that are printed,
+recognizing a log that isn't plain text, which other evidence is shown, how it's quoted, and the
+report's order, notes and totals. The collapsing and the whole tool are compared with plain models
+on generated input, and the whole report is compared with and without NULs and color codes.
+test/racks.py checks the spec's four rules on the printed report, for 200 boards and 800 phrases,
+and for storms of faults and of noise.
 
 On four cores, 500 logs of 86,400 lines (2.8 GB) took about 3 seconds and 21 MB of memory. Memory
-grows with the number of findings and with the longest line.
+grows with the number of findings and with the longest line. Logs with color codes and a NUL in
+every line take about 40% longer.
