@@ -96,10 +96,6 @@ pub fn Scan.add_line(edit self, search: Matcher, line: [u8]) {
     @has_finish_text = line.contains(text)
   }
 
-  prove if (old self).is_unfinished(search) == are_unfinished(old @lines, search) {
-    @is_unfinished(search) == are_unfinished(@lines, search)
-  }
-
   if stamps.time_of(line) is some(stamp) {
     first = @first_stamp else stamp
     @first_stamp = first

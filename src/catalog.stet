@@ -59,6 +59,7 @@ spec fn is_switched_on(phrase: Phrase) -> Bool {
     and every context in phrase.benign { noise.cleaned(context) == context }
 }
 
+// What's checked as each entry is read, and is enough to keep its phrase switched on.
 spec fn has_no_slip(phrase: Phrase) -> Bool {
   not phrase.text.is_empty()
     and noise.cleaned(phrase.text) == phrase.text
@@ -91,6 +92,7 @@ pub fn parse(source: Str) -> Catalog {
 
   var parser = Parser {}
   for index, line in source.trim_prefix("\u{feff}").lines() {
+    // Each entry is checked as it's added, so the claims hold of every phrase so far.
     invariant is_well_formed(parser.phrases)
     invariant every phrase in parser.phrases { has_no_slip(phrase) }
 

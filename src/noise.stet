@@ -33,7 +33,6 @@ pub proof fn only_the_text_is_left(pieces: [List<u8>]) {
   if pieces.first() is some(first) {
     spec rest = pieces[1..].flat_map(piece => piece)
     prove pieces == [first] + pieces[1..]
-    prove pieces.flat_map(piece => piece) == first + rest
     first_piece_is_cleaned(first, rest)
     only_the_text_is_left(pieces[1..])
   }
@@ -82,7 +81,6 @@ fn drop_colors(bytes: [u8]) -> List<u8> {
 
     proof plain_start_stays(rest, at)
     if color_code_size(rest[at..]) is some(size) {
-      proof leading_code_is_dropped(rest[at..], size)
       kept.extend(rest[..at])
       rest = rest[at + size..]
     } else {

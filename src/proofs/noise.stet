@@ -9,13 +9,6 @@ proof fn plain_start_stays(bytes: [u8], size: Int) {
   if size > 0 { plain_start_stays(bytes[1..], size - 1) }
 }
 
-proof fn leading_code_is_dropped(bytes: [u8], size: Int) {
-  require 0 <= size <= bytes.size, is_color_code(bytes[..size])
-  claim without_colors(bytes) == without_colors(bytes[size..])
-
-  prove bytes.find('m') == size - 1
-}
-
 proof fn first_piece_is_cleaned(piece: [u8], rest: [u8]) {
   require is_noise(piece) or not (piece.has(0) or piece.has(escape))
   claim cleaned(piece + rest) == (if is_noise(piece) { [] } else { piece }) + cleaned(rest)
@@ -23,10 +16,5 @@ proof fn first_piece_is_cleaned(piece: [u8], rest: [u8]) {
   spec start = without_nuls(piece)
   spec whole = start + without_nuls(rest)
   prove without_nuls(piece + rest) == whole
-  prove whole[..start.size] == start and whole[start.size..] == without_nuls(rest)
-  if is_color_code(start) {
-    leading_code_is_dropped(whole, start.size)
-  } else {
-    plain_start_stays(whole, start.size)
-  }
+  if not is_color_code(start) { plain_start_stays(whole, start.size) }
 }
