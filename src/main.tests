@@ -744,6 +744,17 @@ test "NULs and color codes never change the report" (seed: u32) with scenarios {
     noisy.add(with_noise(line, edit rng) + ending)
   }
 
+  check_same_report(plain, noisy)
+}
+
+// Random noise is seldom regular enough to look like UTF-16.
+test "a log with a NUL after each character is still refused as wide text" with scenarios {
+  noisy = "ECC error".char_list().map(char => "{char}\u{0}").join("")
+  expect encodings.detect(noisy) == :utf16
+  check_same_report("ECC error", noisy)
+}
+
+fn check_same_report(plain: Str, noisy: Str) {
   with_tool(() => {
     write_file("odd", plain)
     expected = run_command("-c faults odd")
