@@ -1,14 +1,11 @@
 # Notes
 
 ## Open questions
-- **Should two rarer slips with a comment be refused too?** A text that begins and ends with a quote
-  is a quoted text, so `critical: "Kernel panic"  # or "oops"` is one long phrase that never
-  matches. In `critical: # to do`, the `#` begins the text, as in `#GP fault`, so the comment is the
-  phrase. Both are accepted, since only an unquoted `#` after a space within the text is refused.
+None.
 
 ## Rules that must always hold
 1. A fault match is ignored exactly when it lies wholly inside a match of one of its own benign
-   contexts.
+   `benign:` contexts, or inside a run of one of its own tests.
 2. Two findings for the same phrase on the same board start at least a window apart, even if the
    log's clock jumps back.
 3. No fault is lost or counted twice: for each board and phrase, the counts on the findings add up
@@ -18,6 +15,9 @@
 6. A line with no ESC of its own gives the same report whatever NULs and color codes are put between
    its characters, so long as the log isn't refused as wide text.
 7. With a `finish:` line, no board passes unless its log holds that text.
+8. A broken begin excuses nothing, and its board never passes.
+9. For each board and phrase, the findings' counts plus the count that tests excused equal what the
+   findings would count if the catalog had no tests.
 
 ## Other rules
 - A board is named by its log's path as it was given. A path that's given twice is read once, but
@@ -31,8 +31,8 @@
   order given. A board's findings go by severity, and then by their place in the log.
 - The evidence is each phrase's first match, worst first, with up to 100 bytes on each side.
   Control characters and invalid bytes are shown as U+FFFD, and a tab as a space.
-- Control characters in a board's name or a phrase are shown as U+FFFD too. An error message may
-  show them as escapes.
+- Control characters in a board's name, a test's name or a phrase are shown as U+FFFD too. An error
+  message may show them as escapes.
 - A log counts as unread if it begins as gzip, bzip2, xz, lzma, zstd, lz4, zip, 7z or RAR data does.
   So does a folder.
 - A log counts as unread if its first 4 KB, taken as UTF-16 or UTF-32, show two of these signs: a
@@ -49,8 +49,17 @@
   as a phrase, whose contexts then excuse only the phrase. Its note comes after any other.
 - A catalog is refused if it has no fault phrase, repeats one or has a context that lacks its
   phrase. So is one with a lone CR, or another line break that isn't LF, between two pieces of text.
-- The `finish:` line may be anywhere in the catalog. A second one is refused, and so is a `benign:`
-  line that comes after it with no phrase between them.
+- The `finish:` line may be anywhere in the catalog. A second one is refused, and so is a
+  `benign:`, `during:` or `expect:` line that comes after it with no phrase between them.
+- Only comments and blank lines may come between a `test:` and its banners, so `finish:` can't. A
+  test that lacks a banner, or has them in the wrong order, is refused at its `test:` line. One
+  whose banner contains or equals the other is refused at its `end:` line.
+- Naming one test by both `during:` and `expect:` is naming it twice. An unknown test is only
+  reported once the rest of the catalog has been read without a mistake.
+- A banner may also be a phrase, a context or the finish text, and then counts as each. Neither a
+  context nor a run ever hides a banner or the finish text.
+- A test's banners may overlap each other in the log, so one match can be in two of its runs. It
+  then meets `expect:` for both, and is excused once.
 - Spaces of any kind, such as no-break spaces, are dropped from the ends of an unquoted text. One
   just before a `#` in what's left gets the catalog refused.
 - The window has to be longer than zero.

@@ -53,6 +53,10 @@ A comment needs a line of its own. A text with a `#` after a space is refused un
 in `"CPU #3 stuck"`, though `#GP fault` and `Oops [#1]` need no quotes. A text that holds a NUL or a
 color code is refused too, since those are dropped from logs.
 
+Two slips with a comment aren't caught. `critical: "Kernel panic"  # or "oops"` begins and ends with
+a quote, so it's one long phrase that never matches. In `critical: # to do`, the comment is the
+phrase.
+
 One `finish:` line may give a text that a whole burn-in prints. It's read and matched as a phrase
 is, but makes no finding. A board whose log lacks it gets the note `burn-in didn't finish`, and
 can't pass. Without that line, a board that hangs passes, since it prints no fault.
