@@ -4,6 +4,10 @@
 //     critical: Uncorrectable ECC error
 //       benign: EINJ test: Uncorrectable ECC error
 //     warning: " CE "
+//       during: ECC injection
+//     test: ECC injection
+//       begin: EINJ start
+//       end: EINJ done
 //     finish: Burn-in complete
 import unicode
 import ./matcher
@@ -15,15 +19,26 @@ pub type Severity = critical | warning | info
 // `benign` lists the contexts that excuse this phrase. Each is a text that contains it.
 pub data Phrase { text: Text, severity: Severity, benign: List<Text> = [] }
 
-// If there's a `finish_text`, a log that lacks it is from a burn-in that didn't finish.
-pub data Catalog { phrases: List<Phrase>, finish_text: Text? = none }
+// A deliberate test, which prints the banners `begin` and `end`. `excuses` lists the phrases that
+// name it, and `expects` those of them that it has to cause. Both are in the catalog's order.
+pub data Test {
+  name: Text,
+  begin: Text,
+  end: Text,
+  excuses: List<PhraseId> = [],
+  expects: List<PhraseId> = [],
+}
 
-// A phrase's position in its catalog.
+// If there's a `finish_text`, a log that lacks it is from a burn-in that didn't finish.
+pub data Catalog { phrases: List<Phrase>, tests: List<Test> = [], finish_text: Text? = none }
+
+// A phrase's or a test's position in its catalog.
 pub type PhraseId = Size
+pub type TestId = Size
 
 pub table Mistake   | message: LogLine {
   odd_line_break    | "each line has to end with LF or CR LF"
-  unknown_label     | "expected critical:, warning:, info:, benign: or finish:, and then some text"
+  unknown_label     | "expected critical:, warning:, info:, benign:, during:, expect:, test: or finish:, and then some text"
   no_text           | "there's no text after the colon"
   trailing_comment  | "move the comment to a line of its own, or quote the text if the # is part of it"
   noisy_text        | "this text has a NUL or a color code, and those are dropped from logs"
@@ -33,6 +48,13 @@ pub table Mistake   | message: LogLine {
   bare_context      | "this context is the same as its phrase, so it would excuse every match"
   repeated_finish   | "the catalog already has a finish: line"
   finish_context    | "a benign context has to come after its phrase, with no finish: line between"
+  test_context      | "a benign context has to come after its phrase, with no test between"
+  missing_banner    | "a test has to be followed by its begin: line, and then its end: line"
+  stray_banner      | "begin: and end: can only be the two entries after a test: line"
+  nested_banners    | "one of this test's banners contains the other"
+  repeated_test     | "the catalog already has a test with this name"
+  unknown_test      | "the catalog has no test with this name"
+  test_named_twice  | "this phrase already names this test"
 }
 
 pub type Invalid = line(number: Int, mistake: Mistake) | no_phrases
@@ -73,8 +95,21 @@ proof fn no_slip_is_enough(phrase: Phrase) {
   claim is_switched_on(phrase)
 }
 
-// The entries that have been read so far. `is_after_finish` lasts until the next phrase.
-type Parser { phrases: List<Phrase> = [], finish_text: Text? = none, is_after_finish: Bool = false }
+// A test whose banners are still to be read.
+data Heading { line_number: Int, name: Text, begin: Text? = none }
+
+// A `during:` or `expect:` line. Its test may come later, so it's looked up at the end.
+data Mention { line_number: Int, phrase: PhraseId, test_name: Text, is_expected: Bool }
+
+// The entries that have been read so far. `context_mistake` says why no context may come next.
+type Parser {
+  phrases: List<Phrase> = [],
+  tests: List<Test> = [],
+  finish_text: Text? = none,
+  heading: Heading? = none,
+  mentions: List<Mention> = [],
+  context_mistake: Mistake? = :orphan_context,
+}
 
 pub fn parse(source: Str) -> Catalog {
   claim if succeeds {
@@ -99,13 +134,38 @@ pub fn parse(source: Str) -> Catalog {
     entry = unicode.trim(line)
     if hides_a_line(entry) { fail Invalid.line(index + 1, :odd_line_break) }
     if entry.is_empty() or entry.starts_with("#") { continue }
-    parser.add_entry(entry) catch mistake { fail Invalid.line(index + 1, mistake) }
+    if parser.heading is some(heading) and not entry.starts_with(heading.next_label()) {
+      fail Invalid.line(heading.line_number, :missing_banner)
+    }
+
+    parser.add_entry(entry, index + 1) catch mistake { fail Invalid.line(index + 1, mistake) }
   }
+
+  if parser.heading is some(heading) { fail Invalid.line(heading.line_number, :missing_banner) }
+  link(edit parser.tests, parser.mentions)
 
   // An empty catalog would pass every board.
   if parser.phrases.is_empty() { fail Invalid.no_phrases }
   prove every phrase in parser.phrases { is_switched_on(phrase) } by { no_slip_is_enough(phrase) }
-  Catalog { phrases: parser.phrases, finish_text: parser.finish_text }
+  Catalog { phrases: parser.phrases, tests: parser.tests, finish_text: parser.finish_text }
+}
+
+fn Heading.next_label(self) -> Str {
+  if @begin is none { "begin:" } else { "end:" }
+}
+
+// Adds each phrase to the tests that it names.
+fn link(edit tests: List<Test>, mentions: [Mention]) {
+  for mention in mentions {
+    edit named = tests.first_where(each => each.name == mention.test_name)
+      else fail Invalid.line(mention.line_number, :unknown_test)
+    if named.excuses.has(mention.phrase) {
+      fail Invalid.line(mention.line_number, :test_named_twice)
+    }
+
+    named.excuses.push(mention.phrase)
+    if mention.is_expected { named.expects.push(mention.phrase) }
+  }
 }
 
 // An editor may show what follows one of these breaks as a line of its own, but it would be read as
@@ -116,31 +176,68 @@ fn hides_a_line(entry: Str) -> Bool {
   })
 }
 
-fn Parser.add_entry(edit self, entry: Str) {
+fn Parser.add_entry(edit self, entry: Str, line_number: Int) {
   (label, some(rest)) = entry.cut(':') else fail Mistake.unknown_label
-  if label == "benign" { return @add_context(rest) }
-  if label == "finish" { return @add_finish(rest) }
+  match label {
+    "benign" => @add_context(rest)
+    "during" | "expect" => @add_mention(rest, line_number, is_expected: label == "expect")
+    "test" => @add_heading(rest, line_number)
+    "begin" | "end" => @add_banner(rest)
+    "finish" => @add_finish(rest)
+    else => @add_phrase(Severity.from_name(label) else fail Mistake.unknown_label, rest)
+  }
+}
 
-  severity = Severity.from_name(label) else fail Mistake.unknown_label
-  text = read_text(rest)
+fn Parser.add_phrase(edit self, severity: Severity, written: Str) {
+  text = read_text(written)
   if @phrases.any(phrase => phrase.text == text) { fail Mistake.repeated_phrase }
   @phrases.push(Phrase { text, severity })
-  @is_after_finish = false
+  @context_mistake = none
+}
+
+// Returns the phrase that a `benign:`, `during:` or `expect:` line would belong to.
+fn Parser.current_phrase(self) -> PhraseId {
+  if @context_mistake is some(mistake) { fail mistake }
+  @phrases.size - 1
 }
 
 fn Parser.add_context(edit self, written: Str) {
-  if @is_after_finish { fail Mistake.finish_context }
-  edit phrase = @phrases.last() else fail Mistake.orphan_context
+  edit phrase = @phrases[@current_phrase()]
   context = read_text(written)
   if not context.contains(phrase.text) { fail Mistake.unrelated_context }
   if context == phrase.text { fail Mistake.bare_context }
   phrase.benign.push(context)
 }
 
+fn Parser.add_mention(edit self, written: Str, line_number: Int, is_expected: Bool) {
+  phrase = @current_phrase()
+  @mentions.push(Mention { line_number, phrase, test_name: read_text(written), is_expected })
+}
+
+fn Parser.add_heading(edit self, written: Str, line_number: Int) {
+  name = read_text(written)
+  if @tests.any(each => each.name == name) { fail Mistake.repeated_test }
+  @heading = Heading { line_number, name }
+  @context_mistake = :test_context
+}
+
+// `parse` has checked that this is the banner that any heading needs next.
+fn Parser.add_banner(edit self, written: Str) {
+  heading = @heading else fail Mistake.stray_banner
+  text = read_text(written)
+  if heading.begin is some(begin) {
+    if begin.contains(text) or text.contains(begin) { fail Mistake.nested_banners }
+    @tests.push(Test { name: heading.name, begin, end: text })
+    @heading = none
+  } else {
+    @heading = Heading { ..heading, begin: text }
+  }
+}
+
 fn Parser.add_finish(edit self, written: Str) {
   if @finish_text is not none { fail Mistake.repeated_finish }
   @finish_text = read_text(written)
-  @is_after_finish = true
+  @context_mistake = :finish_context
 }
 
 // Reads what follows a label's colon. Quotes keep the spaces at a text's ends, and any # in it.

@@ -73,6 +73,111 @@ expect parse("info: a\nfinish: b\n\n# c\nbenign: no a b") fails Invalid.line(5, 
 expect parse("finish: a\nbenign: no a") fails Invalid.line(2, :finish_context)
 expect parse("finish: a") fails Invalid.no_phrases
 
+test "a phrase may name several tests, from anywhere in the catalog" {
+  source = """
+    test: first
+      # Comments and blank lines aren't entries.
+
+      begin: go
+      end: stop
+    info: a
+      expect: last
+      benign: no a
+      during: first
+    test: unnamed
+      begin: go
+      end: a
+    info: b
+      during: last
+    finish: done
+    test: last
+      begin: stop
+      end: go
+    """
+
+  expect parse(source) == Catalog {
+    phrases: [
+      Phrase { text: "a", severity: :info, benign: ["no a"] },
+      Phrase { text: "b", severity: :info },
+    ],
+    tests: [
+      Test { name: "first", begin: "go", end: "stop", excuses: [0] },
+      Test { name: "unnamed", begin: "go", end: "a" },
+      Test { name: "last", begin: "stop", end: "go", excuses: [0, 1], expects: [0] },
+    ],
+    finish_text: "done",
+  }
+}
+
+const one_test = "test: t\nbegin: go\nend: stop\n"
+
+test "a test's five texts are read as a phrase's is" {
+  source =
+    "info: a\nduring: \" #1\"\ninfo: b\nexpect:\" #1\"\ntest: \" #1\"\nbegin: \" go\"\nend: stop "
+  expect parse(source).tests
+    == [Test { name: " #1", begin: " go", end: "stop", excuses: [0, 1], expects: [1] }]
+
+  (text, expected) =
+    each(("", Mistake.no_text), ("x # y", :trailing_comment), ("x\u{1b}[m", :noisy_text))
+  for at in 1..source.lines().size {
+    if source.lines()[at].starts_with("info") { continue }
+    var lines = source.lines().map(line => "{line}")
+    lines[at] = "{lines[at].cut(':').0}: {text}"
+    expect parse(lines.join("\n")) fails Invalid.line(number, mistake)
+      and number == at + 1
+      and mistake == expected
+  }
+}
+
+test "a test without both banners, in order, is refused at its own line" {
+  rest = each(
+    "",
+    "begin: go",
+    "end: stop",
+    "end: stop\nbegin: go",
+    "begin: go\nbegin: stop",
+    "begin: go\nfinish: done\nend: stop",
+    "info: b\nbegin: go\nend: stop",
+    "test: u\nbegin: go\nend: stop",
+  )
+
+  expect parse("info: a\ntest: t\n{rest}") fails Invalid.line(2, :missing_banner)
+}
+
+test "a banner anywhere else is refused" {
+  label = each("begin", "end")
+  expect parse("{label}: go\ninfo: a") fails Invalid.line(1, :stray_banner)
+  expect parse("info: a\n{label}: go") fails Invalid.line(2, :stray_banner)
+  expect parse("{one_test}{label}: again\ninfo: a") fails Invalid.line(4, :stray_banner)
+}
+
+test "neither of a test's banners may contain the other" {
+  (begin, end) = each(("go", "go"), ("go", "ago."), ("ago.", "go"))
+  expect parse("test: t\nbegin: {begin}\nend: {end}\ninfo: a") fails Invalid.line(
+    3,
+    :nested_banners,
+  )
+}
+
+test "a phrase has to name a known test, and only once" {
+  (first, second) = (each("during", "expect"), each("during", "expect"))
+  expect parse("info: a\n{first}: T\n{one_test}") fails Invalid.line(2, :unknown_test)
+  expect parse("info: a\n{first}: t\n{second}: t\n{one_test}") fails Invalid.line(
+    3,
+    :test_named_twice,
+  )
+}
+
+test "during: and expect: go only where benign: may" {
+  entry = each("benign: no a", "during: t", "expect: t")
+  expect parse("{entry}\ninfo: a\n{one_test}") fails Invalid.line(1, :orphan_context)
+  expect parse("info: a\n{one_test}{entry}") fails Invalid.line(5, :test_context)
+  expect parse("{one_test}info: a\nfinish: b\n{entry}") fails Invalid.line(6, :finish_context)
+}
+
+expect parse("{one_test}info: a\ntest: t\nbegin: b\nend: c") fails Invalid.line(5, :repeated_test)
+expect parse(one_test) fails Invalid.no_phrases
+
 // These are the characters that mean something in a catalog, and two that don't.
 table Mark | text: Str {
   letter   | "a"

@@ -283,6 +283,28 @@ test "a slip in the catalog doesn't silently switch a phrase off" with scenarios
   check_refusal(source, message)
 }
 
+const injection = "test: ECC injection\n  begin: EINJ start\n  end: EINJ done\n"
+
+test "a mistake in a test, or in naming one, is refused with its line" with scenarios {
+  (source, message) = each(
+    (
+      "{injection}critical: ECC error\n  during: ECC injetcion\nwarning: Link is Down\n",
+      "line 5: the catalog has no test with this name",
+    ),
+    (
+      "critical: ECC error\n{injection}  expect: ECC injection\n",
+      "line 5: a benign context has to come after its phrase, with no test between",
+    ),
+    (
+      "test: ECC injection\n  begin: EINJ test\n  end: EINJ test done\n"
+        + "critical: ECC error\n  during: ECC injection\n",
+      "line 3: one of this test's banners contains the other",
+    ),
+  )
+
+  check_refusal(source, message)
+}
+
 test "a byte-order mark doesn't hide the first timestamp" with scenarios {
   with_tool(() => {
     write_file("marked", "\u{feff}2027-01-06 08:00:00 reboot")
