@@ -3,6 +3,7 @@ import ./catalog { Phrase, PhraseId, Severity }
 import ./evidence
 import ./findings { Finding, Tally, Window }
 import ./matcher { Matcher }
+import ./runs { Lapse, Pairing }
 import ./stamps
 
 pub table Verdict | label: Str {
@@ -14,6 +15,7 @@ pub table Verdict | label: Str {
 // What a whole log showed. The findings' starts count from `first_stamp`.
 pub data Board {
   findings: List<Finding>,
+  lapses: List<Lapse>,
   first_stamp: Moment?,
   is_blank: Bool,
   is_unfinished: Bool,
@@ -47,10 +49,13 @@ spec fn are_unfinished(lines: [List<u8>], search: Matcher) -> Bool {
 }
 
 // A log that's being read. `elapsed` is the time from its first timestamp to its latest, so a line
-// without one takes the time of the one before it, or else of the first.
+// without one takes the time of the one before it, or else of the first. `offset` is where the next
+// line starts, counting one byte for each line break.
 pub type Scan {
   tally: Tally,
+  pairing: Pairing,
   line_count: Int = 0,
+  offset: Int = 0,
   first_stamp: Moment? = none,
   elapsed: Duration = 0s,
   is_blank: Bool = true,
@@ -75,7 +80,7 @@ pub fn Scan.new(window: Window) -> Scan {
   claim result.window() == window
   claim every phrase: PhraseId { result.tally.counted(phrase) == 0 }
 
-  Scan { tally: Tally(window) }
+  Scan { tally: Tally(window), pairing: Pairing() }
 }
 
 pub fn Scan.add_line(edit self, search: Matcher, line: [u8]) {
@@ -83,7 +88,7 @@ pub fn Scan.add_line(edit self, search: Matcher, line: [u8]) {
   claim every phrase: PhraseId {
     @tally.counted(phrase)
       == (old self).tally.counted(phrase)
-        + search.faults_in(line).count(fault => fault.phrase == phrase)
+        + search.sightings_in(line).faults.count(fault => fault.phrase == phrase)
   }
 
   claim @lines == old @lines + [line]
@@ -102,7 +107,11 @@ pub fn Scan.add_line(edit self, search: Matcher, line: [u8]) {
     @elapsed = stamp - first
   }
 
-  faults = search.faults_in(line)
+  seen = search.sightings_in(line)
+  _ = @pairing.add_line(seen.banners, @offset, @line_count)
+  @offset += line.size + 1
+
+  faults = seen.faults
   for index, fault in faults {
     invariant @window() == (old self).window()
     invariant every phrase: PhraseId {
@@ -136,6 +145,7 @@ pub fn Scan.finish(self, search: Matcher) -> Board {
 
   Board {
     findings: @tally.findings(),
+    lapses: @pairing.lapses(search.tests),
     first_stamp: @first_stamp,
     is_blank: @is_blank,
     is_unfinished: @is_unfinished(search),
@@ -147,14 +157,17 @@ pub fn Board.verdict(self, phrases: [Phrase]) -> Verdict {
   claim (result == :failed)
     == any finding in @findings { phrases[finding.phrase].severity == :critical }
 
-  // A board that's silent or hung, or that showed anything worse than information, never passes.
+  // A board that's silent or hung, whose tests went wrong, or that showed anything worse than
+  // information, never passes.
   claim (result == :passed)
     == (not @is_blank
       and not @is_unfinished
+      and @lapses.is_empty()
       and every finding in @findings { phrases[finding.phrase].severity == :info })
 
   if @has_finding(phrases, :critical) { return :failed }
-  if @has_finding(phrases, :warning) or @is_blank or @is_unfinished { :watched } else { :passed }
+  is_in_doubt = @is_blank or @is_unfinished or not @lapses.is_empty()
+  if is_in_doubt or @has_finding(phrases, :warning) { :watched } else { :passed }
 }
 
 // A faulty board isn't shipped, and a sound one isn't scrapped: the verdict, in terms of the log.

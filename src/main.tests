@@ -285,6 +285,36 @@ test "a slip in the catalog doesn't silently switch a phrase off" with scenarios
 
 const injection = "test: ECC injection\n  begin: EINJ start\n  end: EINJ done\n"
 
+// Expects the report on these logs, which have a name and contents each.
+fn check_report(source: Str, logs: [(Text, Text)], expected: CommandResult, options: Str = "") {
+  with_tool(() => {
+    write_file("faults", source)
+    for (name, contents) in logs { write_file(name, contents) }
+    expect run_command("-c faults {options} {logs.map(log => log.0).join(" ")}") == expected
+  })
+}
+
+test "a board whose test didn't end doesn't pass" with scenarios {
+  stdout = """
+    WATCH a.log
+      note: no timestamps, so all repeats collapse
+      note: ECC\u{fffd}[2J didn't end, 2x from line 2
+      note: burn-in didn't finish
+
+    WATCH b.log
+      note: ECC\u{fffd}[2J didn't end, 1x from line 1
+
+    2 boards: 0 fail, 2 watch, 0 pass
+
+    """
+
+  check_report(
+    "info: a\ntest: ECC\u{1b}[2J\nbegin: go\nend: stop\nfinish: done",
+    [("a.log", "go stop\ngo\ngo stop\ngo"), ("b.log", "[2027-01-06 08:00:00] stop go done")],
+    CommandResult { stdout },
+  )
+}
+
 test "a mistake in a test, or in naming one, is refused with its line" with scenarios {
   (source, message) = each(
     (

@@ -1,7 +1,8 @@
-// Searches a line for all of a catalog's phrases and benign contexts in one pass.
+// Searches a line for all of a catalog's phrases, benign contexts and banners in one pass.
 import extra/multi_search
-import ./catalog { Catalog, Phrase, PhraseId }
+import ./catalog { Catalog, Phrase, PhraseId, Test, TestId }
 import ./excuses { Match }
+import ./runs { Banner }
 
 part proofs/matcher
 
@@ -26,8 +27,13 @@ pub spec fn starts_of(matches: [Match], id: PhraseId) -> [Int] {
   matches.filter(each => each.phrase == id).map(each => each.start)
 }
 
-// What a match of a text means. One text may be a phrase, and also a context of several others.
-type Role = fault(PhraseId) | context(PhraseId)
+// What a match of a text means. One text may be a phrase, a context of several others and a
+// banner of several tests.
+type Role = fault(PhraseId) | context(PhraseId) | begin(TestId) | end(TestId)
+
+// What's in a line, each in the order of their ends. `faults` are the matches of phrases that none
+// of their own contexts excuses.
+pub data Sightings { faults: List<Match>, banners: List<Banner> }
 
 // A place where the searcher found one of its needles.
 data Hit { needle: Int, end: Int }
@@ -35,6 +41,7 @@ data Hit { needle: Int, end: Int }
 // `texts` and `roles` have an item for each of the searcher's needles.
 pub type Matcher {
   pub readonly phrases: List<Phrase>,
+  pub readonly tests: List<Test>,
   pub readonly finish_text: Text?,
   searcher: multi_search.Searcher,
   texts: List<Text>,
@@ -57,7 +64,7 @@ spec fn are_roles_of(text: Str, roles: [Role], phrases: [Phrase]) -> Bool {
 }
 
 pub spec fn Matcher.is_for(self, wanted: Catalog) -> Bool {
-  @phrases == wanted.phrases and @finish_text == wanted.finish_text
+  @phrases == wanted.phrases and @tests == wanted.tests and @finish_text == wanted.finish_text
 }
 
 // Returns none if the catalog is too large to search for.
@@ -93,10 +100,23 @@ pub fn Matcher.of(wanted: Catalog) -> Matcher? {
     }
   }
 
+  tests = wanted.tests
+  for id, listed in tests {
+    roles.get_or_insert(listed.begin, []).push(:begin(id))
+    roles.get_or_insert(listed.end, []).push(:end(id))
+  }
+
   texts = roles.keys()
   needles = texts.map(text => text.bytes)
   searcher = try multi_search.compile(needles, :overlapping, ignore_case: false)
-  Matcher { phrases, finish_text: wanted.finish_text, searcher, texts, roles: roles.values() }
+  Matcher {
+    phrases,
+    tests,
+    finish_text: wanted.finish_text,
+    searcher,
+    texts,
+    roles: roles.values(),
+  }
 }
 
 // multi_search isn't proved to find overlapping matches, so the claims that need it say so by this.
@@ -123,25 +143,26 @@ fn Matcher.hits_in(self, line: [u8]) -> List<Hit> {
   hits
 }
 
-// Returns the fault matches in the line that aren't excused, in the order of their ends.
-pub fn Matcher.faults_in(self, line: [u8]) -> List<Match> {
-  claim every fault in result { fault.phrase < @phrases.size }
+pub fn Matcher.sightings_in(self, line: [u8]) -> Sightings {
+  claim every fault in result.faults { fault.phrase < @phrases.size }
 
   claim if @is_search_exact() {
-    every id, phrase in @phrases { starts_of(result, id) == unexcused_starts(phrase, line) }
+    every id, phrase in @phrases {
+      starts_of(result.faults, id) == unexcused_starts(phrase, line)
+    }
   }
 
   hits = @hits_in(line)
-  (faults, contexts) = @sort_by_role(hits)
+  (faults, contexts, banners) = @sort_by_role(hits)
   proof if @is_search_exact() { excuses_follow_the_rule(self, line, hits, faults, contexts) }
-  excuses.unexcused(faults, contexts)
+  Sightings { faults: excuses.unexcused(faults, contexts), banners }
 }
 
-// Returns the matches of phrases, and then those of contexts.
-fn Matcher.sort_by_role(self, hits: [Hit]) -> (List<Match>, List<Match>) {
+// Returns the matches of phrases, those of contexts, and then the banners.
+fn Matcher.sort_by_role(self, hits: [Hit]) -> (List<Match>, List<Match>, List<Banner>) {
   claim @are_faults_of(hits, result.0) and @are_contexts_of(hits, result.1)
 
-  var faults = List<Match>(), contexts = List<Match>()
+  var faults = List<Match>(), contexts = List<Match>(), banners = List<Banner>()
   for at, hit in hits {
     invariant @are_faults_of(hits[..at], faults)
     invariant @are_contexts_of(hits[..at], contexts)
@@ -169,9 +190,11 @@ fn Matcher.sort_by_role(self, hits: [Hit]) -> (List<Match>, List<Match>) {
       match role {
         :fault(phrase) => faults.push(Match { phrase, start, end: hit.end })
         :context(phrase) => contexts.push(Match { phrase, start, end: hit.end })
+        :begin(id) => banners.push(Banner { test: id, is_begin: true, start, end: hit.end })
+        :end(id) => banners.push(Banner { test: id, is_begin: false, start, end: hit.end })
       }
     }
   }
 
-  (faults, contexts)
+  (faults, contexts, banners)
 }

@@ -1,7 +1,7 @@
 // Returns the phrase and the start of each fault that counts.
 fn faults(source: Str, line: [u8]) -> List<(Int, Int)> {
   matcher = Matcher.of(catalog.parse(source)) else panic("the catalog is small")
-  matcher.faults_in(line).map(fault => (Int(fault.phrase), fault.start)).sorted()
+  matcher.sightings_in(line).faults.map(fault => (Int(fault.phrase), fault.start)).sorted()
 }
 
 const ecc = "critical: ECC error\nbenign: injected ECC error\nbenign: ECC error count: 0"
@@ -29,6 +29,15 @@ test "a context excuses only its own phrase" {
 
 test "one text can be a phrase and the context of others" {
   expect faults("info: a\nbenign: ab\ninfo: b\nbenign: ab\ninfo: ab", "ab") == [(2, 0)]
+}
+
+test "one text can be a phrase and a banner of several tests" {
+  source = "info: a\nbenign: ab\ntest: t\nbegin: a\nend: b\ntest: u\nbegin: b\nend: a"
+  matcher = Matcher.of(catalog.parse(source)) else panic("the catalog is small")
+  seen = matcher.sightings_in("aab")
+  expect seen.faults == [Match { phrase: 0, start: 0, end: 1 }]
+  expect seen.banners.map(banner => (banner.start, Int(banner.test), banner.is_begin))
+    == [(0, 0, true), (0, 1, false), (1, 0, true), (1, 1, false), (2, 0, false), (2, 1, true)]
 }
 
 // With only two letters, matches often overlap and nest.
@@ -63,7 +72,8 @@ fn check_against_plain_search(phrases: [Phrase], line: [u8]) {
   }
 
   matcher = Matcher.of(Catalog { phrases }) else panic("the catalog is small")
-  found = matcher.faults_in(line).map(fault => (Int(fault.phrase), fault.start, fault.end))
+  found =
+    matcher.sightings_in(line).faults.map(fault => (Int(fault.phrase), fault.start, fault.end))
   expect found.sorted() == expected
 }
 

@@ -75,6 +75,7 @@ fn section(entry: Entry, phrases: [Phrase]) -> List<Text> {
       and result[0].starts_with("PASS ")
         == (not log.is_blank
           and not log.is_unfinished
+          and log.lapses.is_empty()
           and severities.all(severity => severity == :info))
   }
 
@@ -97,6 +98,11 @@ fn notes(log: Board) -> List<Text> {
     lines.push("  note: the log is blank")
   } else if log.first_stamp is none {
     lines.push("  note: no timestamps, so all repeats collapse")
+  }
+
+  for lapse in log.lapses {
+    count = lapse.count
+    lines.push("  note: {lapse.test_name} didn't end, {count.times}x from line {count.first_line}")
   }
 
   if log.is_unfinished { lines.push("  note: burn-in didn't finish") }
