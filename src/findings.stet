@@ -4,15 +4,23 @@ import ./catalog { PhraseId }
 pub type Window = Duration where it > 0s, "has to be longer than zero"
 
 // The time and the line are those of its first match. `start` counts from the log's first
-// timestamp, and is negative if the clock went back further than that.
-pub data Finding { phrase: PhraseId, start: Duration, line_number: Int, quote: Text, count: Int }
+// timestamp, and is negative if the clock went back further than that. `ordinal` is larger for a
+// finding that begins later in the log.
+pub data Finding {
+  phrase: PhraseId,
+  start: Duration,
+  line_number: Int,
+  quote: Text,
+  count: Int,
+  ordinal: Int = 0,
+}
 
 // Time is divided into slots that are one window long, so a phrase has at most one finding that
 // starts in each. That makes a finding quick to look up, in whatever order the times come.
 data Key { phrase: PhraseId, slot: Int }
 
 // One board's findings so far.
-pub type Tally { pub readonly window: Window, by_key: Map<Key, Finding> }
+pub type Tally { pub readonly window: Window, by_key: Map<Key, Finding>, next_ordinal: Int = 0 }
   claim every key, finding in @by_key {
     finding.count >= 1
       and key.phrase == finding.phrase
@@ -52,8 +60,14 @@ pub fn Tally.new(window: Window) -> Tally {
 }
 
 // Counts a match in the earliest finding of its phrase that starts less than a window from it, or
-// else starts a finding with it. Only then is `quote` called.
-pub fn Tally.add(edit self, phrase: PhraseId, at: Duration, line_number: Int, quote: fn() -> Text) {
+// else starts a finding with it. Only then is `quote` called. Returns that finding's slot.
+pub fn Tally.add(
+  edit self,
+  phrase: PhraseId,
+  at: Duration,
+  line_number: Int,
+  quote: fn() -> Text,
+) -> ignorable Int {
   claim @window == old @window
   claim every each: PhraseId {
     @counted(each) == (old self).counted(each) + if each == phrase { 1 } else { 0 }
@@ -61,10 +75,38 @@ pub fn Tally.add(edit self, phrase: PhraseId, at: Duration, line_number: Int, qu
 
   if @key_near(phrase, at) is some(key) {
     @by_key[key].count += 1
+    key.slot
   } else {
     key = Key { phrase, slot: slot_of(at, @window) }
-    @by_key[key] = Finding { phrase, start: at, line_number, quote: quote(), count: 1 }
+    @by_key[key] = Finding {
+      phrase,
+      start: at,
+      line_number,
+      quote: quote(),
+      count: 1,
+      ordinal: @next_ordinal,
+    }
+
+    @next_ordinal += 1
+    key.slot
   }
+}
+
+// Takes some matches out of the finding in a slot. If they're the phrase's latest, that leaves its
+// findings as if they had never been added.
+pub fn Tally.take_back(edit self, phrase: PhraseId, slot: Int, count: Int) {
+  claim @window == old @window
+  claim every each: PhraseId {
+    @counted(each) == (old self).counted(each) - if each == phrase { count } else { 0 }
+  }
+
+  key = Key { phrase, slot }
+  left = @by_key[key].count - count
+  if left < 0 {
+    panic("a finding can only give back the matches that joined it")
+  }
+
+  if left == 0 { @by_key.swap_remove(key) } else { @by_key[key].count = left }
 }
 
 // Looks up the earliest finding of the phrase that starts less than a window from `at`.
@@ -105,5 +147,7 @@ pub fn Tally.findings(self) -> List<Finding> {
   claim result.all(finding => finding.count >= 1)
   claim every phrase: PhraseId { total(result, phrase) == @counted(phrase) }
 
-  @by_key.values()
+  var found = @by_key.values()
+  found.sort_by(finding => finding.ordinal)
+  found
 }

@@ -54,9 +54,35 @@ test "agrees with searching a plain list" (
         line_number: index + 1,
         quote: "match {index}",
         count: 1,
+        ordinal: model.size,
       })
     }
   }
 
   expect tally.findings() == model
+}
+
+type Step = add(FewPhrases, Seconds) | take_back_latest(FewPhrases)
+
+test "taking back a phrase's latest match is as if it had never come" (
+  steps: List<Step>,
+  seconds: WindowSeconds,
+) {
+  var tally = Tally(1s * seconds), kept = List<(Int, PhraseId, Duration, Int)>()
+  for index, step in steps {
+    match step {
+      :add(phrase, second) => {
+        slot = tally.add(phrase, 1s * second, index, () => "match {index}")
+        kept.push((index, phrase, 1s * second, slot))
+      }
+      :take_back_latest(phrase) => if kept.find_last_where(each => each.1 == phrase) is some(at) {
+        tally.take_back(phrase, kept.remove(at).3, 1)
+      }
+    }
+  }
+
+  var fresh = Tally(1s * seconds)
+  for (index, phrase, at, _) in kept { fresh.add(phrase, at, index, () => "match {index}") }
+  expect tally.findings().map(finding => Finding { ..finding, ordinal: 0 })
+    == fresh.findings().map(finding => Finding { ..finding, ordinal: 0 })
 }
