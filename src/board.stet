@@ -1,7 +1,7 @@
 // Reads one board's log a line at a time, and gives the board its verdict.
 import ./catalog { Phrase, PhraseId, Severity }
-import ./evidence
-import ./findings { Finding, Tally, Window }
+import ./findings { Finding, Window }
+import ./ledger { Ledger, Line }
 import ./matcher { Matcher }
 import ./runs { Lapse, Pairing }
 import ./stamps
@@ -12,10 +12,12 @@ pub table Verdict | label: Str {
   passed          | "PASS"
 }
 
-// What a whole log showed. The findings' starts count from `first_stamp`.
+// What a whole log showed. The findings' starts count from `first_stamp`. `excused` has the
+// phrases that tests excused, with the number of matches.
 pub data Board {
   findings: List<Finding>,
   lapses: List<Lapse>,
+  excused: Map<PhraseId, Int>,
   first_stamp: Moment?,
   is_blank: Bool,
   is_unfinished: Bool,
@@ -29,7 +31,7 @@ pub spec fn Board.accounts_for(self, lines: [List<u8>], search: Matcher) -> Bool
     and (every finding in @findings { finding.count >= 1 and finding.phrase < search.phrases.size })
     and if search.is_search_exact() {
       every id, phrase in search.phrases {
-        findings.total(@findings, id) == count_in(lines, phrase)
+        findings.total(@findings, id) + (@excused.get(id) else 0) == count_in(lines, phrase)
       }
     }
 }
@@ -52,7 +54,7 @@ spec fn are_unfinished(lines: [List<u8>], search: Matcher) -> Bool {
 // without one takes the time of the one before it, or else of the first. `offset` is where the next
 // line starts, counting one byte for each line break.
 pub type Scan {
-  tally: Tally,
+  ledger: Ledger,
   pairing: Pairing,
   line_count: Int = 0,
   offset: Int = 0,
@@ -63,31 +65,31 @@ pub type Scan {
   pub readonly lines: ProofOnly<List<List<u8>>> = proof_only([]),
 }
 
-pub spec fn Scan.window(self) -> Window { @tally.window }
+pub spec fn Scan.window(self) -> Window { @ledger.tally.window }
 
 pub spec fn Scan.accounts_for_its_lines(self, search: Matcher) -> Bool {
   opaque
   @is_blank == are_blank(@lines)
     and @is_unfinished(search) == are_unfinished(@lines, search)
-    and (every id: PhraseId { id < search.phrases.size or @tally.counted(id) == 0 })
+    and (every id: PhraseId { id < search.phrases.size or @ledger.tally.counted(id) == 0 })
     and if search.is_search_exact() {
-      every id, phrase in search.phrases { @tally.counted(id) == count_in(@lines, phrase) }
+      every id, phrase in search.phrases { @ledger.seen(id) == count_in(@lines, phrase) }
     }
 }
 
 pub fn Scan.new(window: Window) -> Scan {
   claim result.is_blank and not result.has_finish_text and result.lines.is_empty()
   claim result.window() == window
-  claim every phrase: PhraseId { result.tally.counted(phrase) == 0 }
+  claim every phrase: PhraseId { result.ledger.seen(phrase) == 0 }
 
-  Scan { tally: Tally(window), pairing: Pairing() }
+  Scan { ledger: Ledger(window), pairing: Pairing() }
 }
 
 pub fn Scan.add_line(edit self, search: Matcher, line: [u8]) {
   claim @window() == (old self).window()
   claim every phrase: PhraseId {
-    @tally.counted(phrase)
-      == (old self).tally.counted(phrase)
+    @ledger.seen(phrase)
+      == (old self).ledger.seen(phrase)
         + search.sightings_in(line).faults.count(fault => fault.phrase == phrase)
   }
 
@@ -108,24 +110,17 @@ pub fn Scan.add_line(edit self, search: Matcher, line: [u8]) {
   }
 
   seen = search.sightings_in(line)
-  _ = @pairing.add_line(seen.banners, @offset, @line_count)
-  @offset += line.size + 1
-
-  faults = seen.faults
-  for index, fault in faults {
-    invariant @window() == (old self).window()
-    invariant every phrase: PhraseId {
-      @tally.counted(phrase)
-        == (old self).tally.counted(phrase) + faults[..index].count(each => each.phrase == phrase)
-    }
-
-    @tally.add(
-      fault.phrase,
-      @elapsed,
-      @line_count,
-      () => evidence.quote(line, fault.start, fault.end),
-    )
+  ended = @pairing.add_line(seen.banners, @offset, @line_count)
+  placed = Line {
+    text: line,
+    number: @line_count,
+    time: @elapsed,
+    offset: @offset,
+    latest_begin: @pairing.latest_begin,
   }
+
+  @ledger.add_line(placed, seen.faults, ended, search.tests)
+  @offset += line.size + 1
 }
 
 fn Scan.is_unfinished(self, search: Matcher) -> Bool {
@@ -140,12 +135,13 @@ pub fn Scan.finish(self, search: Matcher) -> Board {
   }
 
   claim every phrase: PhraseId {
-    findings.total(result.findings, phrase) == @tally.counted(phrase)
+    findings.total(result.findings, phrase) == @ledger.tally.counted(phrase)
   }
 
   Board {
-    findings: @tally.findings(),
+    findings: @ledger.tally.findings(),
     lapses: @pairing.lapses(search.tests),
+    excused: @ledger.excused,
     first_stamp: @first_stamp,
     is_blank: @is_blank,
     is_unfinished: @is_unfinished(search),

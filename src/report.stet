@@ -62,7 +62,7 @@ fn section(entry: Entry, phrases: [Phrase]) -> List<Text> {
     :unread(reason) => result == ["ERROR {entry.name}", "  {reason}", ""]
     :read(log) => result
       == ["{log.verdict(phrases).label} {entry.name}"]
-        + notes(log)
+        + notes(log, phrases)
         + aligned(finding_rows(log, phrases))
         + evidence_lines(log, phrases)
         + [""]
@@ -83,7 +83,7 @@ fn section(entry: Entry, phrases: [Phrase]) -> List<Text> {
     :unread(reason) => ["ERROR {entry.name}", "  {reason}", ""]
     :read(log) => {
       var lines: List<Text> = ["{log.verdict(phrases).label} {entry.name}"]
-      lines.append(notes(log))
+      lines.append(notes(log, phrases))
       lines.append(aligned(finding_rows(log, phrases)))
       lines.append(evidence_lines(log, phrases))
       lines.push("")
@@ -92,7 +92,7 @@ fn section(entry: Entry, phrases: [Phrase]) -> List<Text> {
   }
 }
 
-fn notes(log: Board) -> List<Text> {
+fn notes(log: Board, phrases: [Phrase]) -> List<Text> {
   var lines = List<Text>()
   if log.is_blank {
     lines.push("  note: the log is blank")
@@ -103,6 +103,11 @@ fn notes(log: Board) -> List<Text> {
   for lapse in log.lapses {
     count = lapse.count
     lines.push("  note: {lapse.test_name} didn't end, {count.times}x from line {count.first_line}")
+  }
+
+  for id, phrase in phrases {
+    count = log.excused.get(id) else continue
+    lines.push("  note: tests excused {count}x {phrase.text}")
   }
 
   if log.is_unfinished { lines.push("  note: burn-in didn't finish") }

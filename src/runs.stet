@@ -19,7 +19,11 @@ pub data Lapse { test_name: Text, missed: PhraseId?, count: Count }
 
 // `open` has each test whose latest banner is a begin, and `broken` counts the begins that another
 // begin followed.
-pub type Pairing { open: Map<TestId, Begin> = Map(), broken: Map<TestId, Count> = Map() }
+pub type Pairing {
+  open: Map<TestId, Begin> = Map(),
+  broken: Map<TestId, Count> = Map(),
+  pub readonly latest_begin: Int? = none,
+}
 
 pub fn Pairing.new() -> Pairing { Pairing {} }
 
@@ -29,7 +33,9 @@ pub fn Pairing.add_line(edit self, banners: [Banner], offset: Int, line_number: 
   for banner in banners {
     previous = @open.swap_remove(banner.test)
     if banner.is_begin {
-      @open[banner.test] = Begin { start: offset + banner.start, line_number }
+      start = offset + banner.start
+      @open[banner.test] = Begin { start, line_number }
+      @latest_begin = max(@latest_begin else start, start)
     }
 
     begin = previous else continue
