@@ -3,6 +3,7 @@ import ./catalog { Phrase, PhraseId, Severity }
 import ./findings { Finding, Window }
 import ./ledger { Ledger, Line }
 import ./matcher { Matcher }
+import ./misses { Misses }
 import ./runs { Lapse, Pairing }
 import ./stamps
 
@@ -56,6 +57,7 @@ spec fn are_unfinished(lines: [List<u8>], search: Matcher) -> Bool {
 pub type Scan {
   ledger: Ledger,
   pairing: Pairing,
+  misses: Misses,
   line_count: Int = 0,
   offset: Int = 0,
   first_stamp: Moment? = none,
@@ -82,7 +84,7 @@ pub fn Scan.new(window: Window) -> Scan {
   claim result.window() == window
   claim every phrase: PhraseId { result.ledger.seen(phrase) == 0 }
 
-  Scan { ledger: Ledger(window), pairing: Pairing() }
+  Scan { ledger: Ledger(window), pairing: Pairing(), misses: Misses() }
 }
 
 pub fn Scan.add_line(edit self, search: Matcher, line: [u8]) {
@@ -120,6 +122,7 @@ pub fn Scan.add_line(edit self, search: Matcher, line: [u8]) {
   }
 
   @ledger.add_line(placed, seen.faults, ended, search.tests)
+  if not search.tests.is_empty() { @misses.add_line(seen.matches, @offset, ended, search.tests) }
   @offset += line.size + 1
 }
 
@@ -140,7 +143,7 @@ pub fn Scan.finish(self, search: Matcher) -> Board {
 
   Board {
     findings: @ledger.tally.findings(),
-    lapses: @pairing.lapses(search.tests),
+    lapses: @pairing.lapses(search.tests) + @misses.lapses(search.tests),
     excused: @ledger.excused,
     first_stamp: @first_stamp,
     is_blank: @is_blank,

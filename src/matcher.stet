@@ -31,9 +31,9 @@ pub spec fn starts_of(matches: [Match], id: PhraseId) -> [Int] {
 // banner of several tests.
 type Role = fault(PhraseId) | context(PhraseId) | begin(TestId) | end(TestId)
 
-// What's in a line, each in the order of their ends. `faults` are the matches of phrases that none
-// of their own contexts excuses.
-pub data Sightings { faults: List<Match>, banners: List<Banner> }
+// What's in a line, each in the order of their ends. `faults` are those of the phrases' `matches`
+// that none of their own contexts excuses.
+pub data Sightings { matches: List<Match>, faults: List<Match>, banners: List<Banner> }
 
 // A place where the searcher found one of its needles.
 data Hit { needle: Int, end: Int }
@@ -153,9 +153,10 @@ pub fn Matcher.sightings_in(self, line: [u8]) -> Sightings {
   }
 
   hits = @hits_in(line)
-  (faults, contexts, banners) = @sort_by_role(hits)
-  proof if @is_search_exact() { excuses_follow_the_rule(self, line, hits, faults, contexts) }
-  Sightings { faults: excuses.unexcused(faults, contexts), banners }
+  (matches, contexts, banners) = @sort_by_role(hits)
+  proof if @is_search_exact() { excuses_follow_the_rule(self, line, hits, matches, contexts) }
+  faults = excuses.unexcused(matches, contexts)
+  Sightings { matches, faults, banners }
 }
 
 // Returns the matches of phrases, those of contexts, and then the banners.

@@ -101,8 +101,9 @@ fn notes(log: Board, phrases: [Phrase]) -> List<Text> {
   }
 
   for lapse in log.lapses {
-    count = lapse.count
-    lines.push("  note: {lapse.test_name} didn't end, {count.times}x from line {count.first_line}")
+    what = lapse.missed.map(id => "cause {phrases[id].text}") else "end"
+    count = "{lapse.count.times}x from line {lapse.count.first_line}"
+    lines.push("  note: {lapse.test_name} didn't {what}, {count}")
   }
 
   for id, phrase in phrases {
