@@ -26,8 +26,8 @@ severities = {
 phrases = list(severities)
 
 
-def triage(what, logs, window):
-    """Returns the exit code, and each board's verdict and findings."""
+def triage(what, logs, window, notes=None):
+    """Returns the exit code, and each board's verdict and findings. Checks any notes given."""
     began = time.monotonic()
     run = subprocess.run(
         [os.environ["PROGRAM"], "-c", "faults", "-w", f"{window}s", *logs],
@@ -43,13 +43,15 @@ def triage(what, logs, window):
         verdict, name = heading.split(" ")
         findings = [found.groups() for found in map(FINDING.fullmatch, rows) if found]
         assert bool(findings) <= sum(row.startswith("  > ") for row in rows) <= 5, name
+        if notes is not None:
+            assert [row[8:] for row in rows if row.startswith("  note: ")] == notes, name
         boards[name] = verdict, findings
     return run.returncode, boards
 
 
-def check(what, planted, window):
+def check(what, planted, window, notes=None):
     """Takes each log's count of unexcused matches for each phrase."""
-    code, boards = triage(what, list(planted), window)
+    code, boards = triage(what, list(planted), window, notes)
     assert boards.keys() == planted.keys()
     for name, (verdict, findings) in boards.items():
         counts, starts = collections.Counter(), collections.defaultdict(list)
@@ -117,3 +119,32 @@ write("hung.log", f"{stamp(0)}{unfinished_codes}")
 write("done.log", f"{stamp(0)}{unfinished_codes}\x1b[32me")
 verdicts = {"hung.log": ("WATCH", []), "done.log": ("PASS", [])}
 assert triage("a hung board", list(verdicts), 300) == (0, verdicts)
+
+# From here on, every phrase names a test, and the noisy one is expected in it.
+write("faults", "test: injection\nbegin: EINJ start\nend: EINJ done\n" + "".join(
+    f"{'warning' if phrase == noisy else severity}: {phrase}\n"
+    f"{'expect' if phrase == noisy else 'during'}: injection\n"
+    for phrase, severity in severities.items()
+))
+severities[noisy] = "warning"
+
+storm = "".join(f"{stamp(n)} {noisy}\n" * 10 for n in range(86400))
+write("endless.log", f"EINJ start\n{storm}")
+notes = ["injection didn't end, 1x from line 1"]
+check("a storm after a broken begin", {"endless.log": {noisy: 864000}}, 1, notes)
+
+write("ended.log", f"{noisy} EINJ start\n{storm}EINJ done {noisy}")
+notes = [f"tests excused 864000x {noisy}"]
+check("a storm in one run", {"ended.log": {noisy: 2}}, 1, notes)
+
+runs = f" EINJ start EINJ start {noisy} EINJ done {noisy} EINJ start EINJ done"
+notes = [
+    "injection didn't end, 86400x from line 1",
+    f"injection didn't cause {noisy}, 86400x from line 1",
+    f"tests excused 86400x {noisy}",
+]
+write("runs.log", "".join(f"{stamp(n)}{runs}\n" for n in range(86400)))
+check("a storm of runs", {"runs.log": {noisy: 86400}}, 1, notes)
+
+write("runs-on-one-line.log", stamp(0) + runs * 86400)
+check("a storm of runs on one line", {"runs-on-one-line.log": {noisy: 86400}}, 1, notes)
