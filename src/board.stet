@@ -1,10 +1,10 @@
 // Reads one board's log a line at a time, and gives the board its verdict.
-import ./catalog { Phrase, PhraseId, Severity }
+import ./catalog { Phrase, PhraseId, Severity, Test }
 import ./findings { Finding, Window }
 import ./ledger { Ledger, Line }
-import ./matcher { Matcher }
+import ./matcher { Matcher, Sightings }
 import ./misses { Misses }
-import ./runs { Lapse, Pairing }
+import ./runs { Lapse, Pairing, Run }
 import ./stamps
 
 pub table Verdict | label: Str {
@@ -111,19 +111,22 @@ pub fn Scan.add_line(edit self, search: Matcher, line: [u8]) {
     @elapsed = stamp - first
   }
 
+  // Most lines have nothing in them, so they skip this.
   seen = search.sightings_in(line)
-  ended = @pairing.add_line(seen.banners, @offset, @line_count)
-  placed = Line {
-    text: line,
-    number: @line_count,
-    time: @elapsed,
-    offset: @offset,
-    latest_begin: @pairing.latest_begin,
+  if not (seen.matches.is_empty() and seen.banners.is_empty()) { @record(seen, line, search.tests) }
+  @offset += line.size + 1
+}
+
+fn Scan.record(edit self, seen: Sightings, text: [u8], tests: [Test]) {
+  var ended = List<Run>()
+  if not tests.is_empty() {
+    ended = @pairing.add_line(seen.banners, @offset, @line_count)
+    @misses.add_line(seen.matches, @offset, ended, tests)
   }
 
-  @ledger.add_line(placed, seen.faults, ended, search.tests)
-  if not search.tests.is_empty() { @misses.add_line(seen.matches, @offset, ended, search.tests) }
-  @offset += line.size + 1
+  latest_begin = @pairing.latest_begin
+  line = Line { text, number: @line_count, time: @elapsed, offset: @offset, latest_begin }
+  @ledger.add_line(line, seen.faults, ended, tests)
 }
 
 fn Scan.is_unfinished(self, search: Matcher) -> Bool {

@@ -1,5 +1,5 @@
 import random
-import ./catalog { Catalog, Test }
+import ./catalog { Catalog }
 import ./evidence
 import ./runs { Count }
 

@@ -19,6 +19,8 @@ pub fn unexcused(faults: [Match], contexts: [Match]) -> List<Match> {
   require is_in_order(faults), is_in_order(contexts)
   claim result == faults.filter(fault => not is_excused(fault, contexts))
 
+  if contexts.is_empty() { return copy faults }
+
   // Going backward through the line keeps this linear, however many matches it has. `earliest` has
   // each phrase's first start among contexts[ahead..], which are those that end with the fault or
   // after it.

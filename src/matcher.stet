@@ -153,6 +153,8 @@ pub fn Matcher.sightings_in(self, line: [u8]) -> Sightings {
   }
 
   hits = @hits_in(line)
+  if hits.is_empty() { return Sightings { matches: [], faults: [], banners: [] } }
+
   (matches, contexts, banners) = @sort_by_role(hits)
   proof if @is_search_exact() { excuses_follow_the_rule(self, line, hits, matches, contexts) }
   faults = excuses.unexcused(matches, contexts)
