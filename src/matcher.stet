@@ -11,7 +11,7 @@ pub spec fn unexcused_starts(phrase: Phrase, line: [u8]) -> [Int] {
   occurrences(phrase.text, line).filter(start => not is_in_context(phrase, line, start))
 }
 
-spec fn occurrences(text: Str, line: [u8]) -> [Int] {
+pub spec fn occurrences(text: Str, line: [u8]) -> [Int] {
   range_list(0, line.size).filter(start => appears_at(line, text, start))
 }
 

@@ -2,6 +2,7 @@
 //
 // A run may span lines, so its positions count bytes from the start of the log as it's scanned.
 import ./catalog { PhraseId, Test, TestId }
+import ./rules { Mark, Span }
 
 // The bytes from `start` up to `end` of a line, where one of a test's banners was found.
 pub data Banner { test: TestId, is_begin: Bool, start: Int, end: Int }
@@ -24,42 +25,195 @@ pub type Pairing {
   broken: Map<TestId, Count> = Map(),
   pub readonly latest_begin: Int? = none,
 }
+  claim every _, begin in @open { @latest_begin is some(latest) and begin.start <= latest }
 
-pub fn Pairing.new() -> Pairing { Pairing {} }
+pub spec fn Banner.mark(self) -> Mark { Mark { is_begin: @is_begin, start: @start, end: @end } }
+
+pub spec fn marks_of(banners: [Banner], id: TestId) -> [Mark] {
+  banners.filter(banner => banner.test == id).map(banner => banner.mark())
+}
+
+pub spec fn spans_of(ended: [Run], id: TestId) -> [Span] {
+  ended.filter(run => run.test == id).map(run => Span { start: run.start, end: run.end })
+}
+
+// This is the state that a test is in after these banners.
+pub spec fn Pairing.has_seen(self, id: TestId, marks: [Mark]) -> Bool {
+  @open.has(id) == (marks.size > 0 and marks[marks.size - 1].is_begin)
+    and (if @open.get(id) is some(begin) { begin.start == marks[marks.size - 1].start })
+    and @broken.has(id) == any at in 1..marks.size { marks[at - 1].is_begin and marks[at].is_begin }
+}
+
+pub spec fn Pairing.is_open_at(self, start: Int) -> Bool {
+  any _, begin in @open { begin.start == start }
+}
+
+pub spec fn Pairing.has_begun_since(self, start: Int) -> Bool {
+  @latest_begin is some(latest) and start <= latest
+}
+
+pub fn Pairing.new() -> Pairing {
+  claim every id: TestId { result.has_seen(id, []) }
+  claim every start: Int { not result.is_open_at(start) }
+
+  Pairing {}
+}
 
 // Takes the banners of a line that starts at `offset`, and returns the runs that end in it.
 pub fn Pairing.add_line(edit self, banners: [Banner], offset: Int, line_number: Int) -> List<Run> {
+  claim every id: TestId {
+    every earlier: List<Mark> {
+      if (old self).has_seen(id, earlier) {
+        spec marks = earlier + rules.moved(marks_of(banners, id), offset)
+        @has_seen(id, marks)
+          and rules.runs_among(marks) == rules.runs_among(earlier) + spans_of(result, id)
+      }
+    }
+  }
+
+  claim every run in result {
+    @has_begun_since(run.start) and (old self).may_begin_at(run.start, banners, offset)
+  }
+
+  claim every start: Int {
+    if @is_open_at(start) { (old self).may_begin_at(start, banners, offset) }
+  }
+
+  claim every run in result {
+    any banner in banners { run.end == offset + banner.end }
+  }
+
+  claim if are_in_order(banners) { are_ordered(result) }
+
   var ended = List<Run>()
-  for banner in banners {
-    previous = @open.swap_remove(banner.test)
-    if banner.is_begin {
-      start = offset + banner.start
-      @open[banner.test] = Begin { start, line_number }
-      @latest_begin = max(@latest_begin else start, start)
+  for at, banner in banners {
+    invariant every id: TestId {
+      every earlier: List<Mark> {
+        if (old self).has_seen(id, earlier) {
+          spec marks = earlier + rules.moved(marks_of(banners[..at], id), offset)
+          @has_seen(id, marks)
+            and rules.runs_among(marks) == rules.runs_among(earlier) + spans_of(ended, id)
+        }
+      }
     }
 
-    begin = previous else continue
-    if banner.is_begin {
-      @broken.get_or_insert(banner.test, Count { first_line: begin.line_number }).times += 1
-    } else {
-      end = offset + banner.end
-      ended.push(Run { test: banner.test, start: begin.start, end, line_number: begin.line_number })
+    invariant every run in ended {
+      @has_begun_since(run.start) and (old self).may_begin_at(run.start, banners, offset)
+    }
+
+    invariant every start: Int {
+      if @is_open_at(start) { (old self).may_begin_at(start, banners, offset) }
+    }
+
+    invariant every run in ended {
+      any done in 0..at { run.end == offset + banners[done].end }
+    }
+
+    invariant if are_in_order(banners) { are_ordered(ended) }
+
+    spec before = self
+    spec earlier_runs = ended
+    placed = Banner { ..banner, start: offset + banner.start, end: offset + banner.end }
+    if @add(placed, line_number) is some(run) { ended.push(run) }
+    prove every id: TestId {
+      rules.moved(marks_of(banners[..at + 1], id), offset)
+        == rules.moved(marks_of(banners[..at], id), offset)
+          + if id == banner.test { [placed.mark()] } else { [] }
     }
   }
 
   ended
 }
 
+pub spec fn Pairing.may_begin_at(self, start: Int, banners: [Banner], offset: Int) -> Bool {
+  @is_open_at(start) or any banner in banners { start == offset + banner.start }
+}
+
+pub spec fn are_in_order(banners: [Banner]) -> Bool {
+  every j in 0..banners.size {
+    every i in 0..j { banners[i].end <= banners[j].end }
+  }
+}
+
+pub spec fn are_ordered(ended: [Run]) -> Bool {
+  every j in 0..ended.size {
+    every i in 0..j { ended[i].end <= ended[j].end }
+  }
+}
+
+// Takes a banner that's been moved to its place in the log, and returns the run that it ends.
+fn Pairing.add(edit self, banner: Banner, line_number: Int) -> Run? {
+  claim every id: TestId {
+    every earlier: List<Mark> {
+      if (old self).has_seen(id, earlier) {
+        if id == banner.test {
+          @has_seen(id, earlier + [banner.mark()])
+            and rules.runs_among(earlier + [banner.mark()])
+              == rules.runs_among(earlier)
+                + if result is some(run) { [Span { start: run.start, end: run.end }] } else { [] }
+        } else {
+          @has_seen(id, earlier)
+        }
+      }
+    }
+  }
+
+  claim if result is some(run) {
+    run.test == banner.test
+      and run.end == banner.end
+      and (old self).is_open_at(run.start)
+      and @has_begun_since(run.start)
+  }
+
+  claim every start: Int {
+    if @is_open_at(start) { start == banner.start or (old self).is_open_at(start) }
+  }
+
+  claim every start: Int {
+    if (old self).has_begun_since(start) { @has_begun_since(start) }
+  }
+
+  previous = @open.swap_remove(banner.test)
+  if not banner.is_begin {
+    begin = try previous
+    return Run {
+      test: banner.test,
+      start: begin.start,
+      end: banner.end,
+      line_number: begin.line_number,
+    }
+  }
+
+  if previous is some(begin) {
+    @broken.get_or_insert(banner.test, Count { first_line: begin.line_number }).times += 1
+  }
+
+  @open[banner.test] = Begin { start: banner.start, line_number }
+  @latest_begin = max(@latest_begin else banner.start, banner.start)
+  none
+}
+
 // Returns the broken begins of a log that has ended, which include any that are still open.
 pub fn Pairing.lapses(self, tests: [Test]) -> List<Lapse> {
+  claim result.is_empty() == every id in 0..tests.size { not @has_broken(id) }
+
   var lapses = List<Lapse>()
   for id, listed in tests {
+    invariant lapses.is_empty() == every done in 0..id { not @has_broken(done) }
+
     if @broken_begins(id) is some(count) {
       lapses.push(Lapse { test_name: listed.name, missed: none, count })
     }
   }
 
   lapses
+}
+
+pub spec fn Pairing.has_broken(self, id: TestId) -> Bool { @open.has(id) or @broken.has(id) }
+
+pub proof fn broken_means_broken(pairing: Pairing, id: TestId, marks: [Mark]) {
+  require pairing.has_seen(id, marks)
+  claim pairing.has_broken(id) == rules.has_broken_begin(marks)
 }
 
 fn Pairing.broken_begins(self, id: TestId) -> Count? {
