@@ -18,7 +18,7 @@ pub table Verdict | label: Str {
 pub data Board {
   findings: List<Finding>,
   lapses: List<Lapse>,
-  excused: Map<PhraseId, Int>,
+  excused: Map<PhraseId, Size>,
   first_stamp: Moment?,
   is_blank: Bool,
   is_unfinished: Bool,

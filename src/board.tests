@@ -114,8 +114,8 @@ fn model_lapses(wanted: Catalog, log: Str) -> List<Lapse> {
 }
 
 // Returns the matches that aren't ignored, in the log's order, and how many the tests excused.
-fn model_faults(wanted: Catalog, log: Str) -> (List<(PhraseId, Span)>, Map<PhraseId, Int>) {
-  var kept = List<(PhraseId, Span)>(), excused = Map<PhraseId, Int>()
+fn model_faults(wanted: Catalog, log: Str) -> (List<(PhraseId, Span)>, Map<PhraseId, Size>) {
+  var kept = List<(PhraseId, Span)>(), excused = Map<PhraseId, Size>()
   for id, phrase in wanted.phrases {
     contexts = phrase.benign.flat_map(context => spans_of(context, log))
     own_tests = wanted.tests.filter(listed => listed.excuses.has(id))
@@ -123,7 +123,7 @@ fn model_faults(wanted: Catalog, log: Str) -> (List<(PhraseId, Span)>, Map<Phras
     for span in spans_of(phrase.text, log) {
       if contexts.any(context => context.holds(span)) { continue }
       if own_runs.any(run => run.holds(span)) {
-        excused.increment(id)
+        excused.get_or_insert(id, 0) += 1
       } else {
         kept.push((id, span))
       }

@@ -59,3 +59,20 @@ spec fn has_earliest_starts(earliest: Map<PhraseId, Int>, contexts: [Match], fro
       any i in from..contexts.size { contexts[i].phrase == phrase and contexts[i].start == start }
     })
 }
+
+// The matches lie in a line of this size, in the order of their ends.
+pub spec fn are_within(matches: [Match], size: Int) -> Bool {
+  every j, each in matches {
+    0 <= each.start <= each.end <= size and every i in 0..j { matches[i].end <= each.end }
+  }
+}
+
+// Returns the position of the first match, from `from` on, that ends after `end`.
+pub fn first_past(matches: [Match], from: Int, end: Int) -> Int {
+  require 0 <= from <= matches.size
+  claim from <= result <= matches.size
+  claim every at in from..result { matches[at].end <= end }
+  claim result == matches.size or matches[result].end > end
+
+  from + (matches[from..].find_where(each => each.end > end) else matches.size - from)
+}

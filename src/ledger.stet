@@ -10,18 +10,32 @@ import ./excuses { Match }
 import ./findings { Tally, Window }
 import ./runs { Run }
 
+part proofs/ledger
+
 // `offset` is where the line starts in the log, and `latest_begin` is the start of the last begin
 // of any test up to the line's end.
 pub data Line { text: [u8], number: Int, time: Duration, offset: Int, latest_begin: Int? }
 
 // Some of a phrase's faults that came in a row and joined the finding in one slot. No begin parts
 // them, so a run holds all of them or none, and a storm needs no more memory than its findings do.
-data Batch { start: Int, slot: Int, count: Int }
+data Batch { start: Int, slot: Int, count: Size }
 
+// A fault's place in the log.
+pub spec data Fault { phrase: PhraseId, start: Int, end: Int }
+
+// `standing` lists the faults that the findings count.
 pub type Ledger {
   pub readonly tally: Tally,
-  pub readonly excused: Map<PhraseId, Int> = Map(),
+  pub readonly excused: Map<PhraseId, Size> = Map(),
   batches: Map<PhraseId, List<Batch>> = Map(),
+  pub readonly standing: ProofOnly<List<Fault>> = proof_only([]),
+}
+  claim every _, batches in @batches { are_sorted(batches) }
+
+spec fn are_sorted(batches: [Batch]) -> Bool {
+  every j in 0..batches.size {
+    every i in 0..j { batches[i].start <= batches[j].start }
+  }
 }
 
 // How many of a phrase's faults are in findings or were excused.
@@ -29,24 +43,187 @@ pub spec fn Ledger.seen(self, phrase: PhraseId) -> Int {
   @tally.counted(phrase) + (@excused.get(phrase) else 0)
 }
 
-pub fn Ledger.new(window: Window) -> Ledger { Ledger { tally: Tally(window) } }
+pub spec fn Ledger.is_balanced(self) -> Bool {
+  every phrase: PhraseId {
+    @tally.counted(phrase) == @standing.count(fault => fault.phrase == phrase)
+  }
+}
+
+spec fn Ledger.batches_of(self, phrase: PhraseId) -> [Batch] { @batches.get(phrase) else [] }
+
+spec fn held_from(batches: [Batch], begin: Int) -> Int {
+  batches.sum(batch => if batch.start >= begin { batch.count } else { 0 })
+}
+
+spec fn standing_from(standing: [Fault], phrase: PhraseId, begin: Int) -> Int {
+  standing.count(fault => fault.phrase == phrase and fault.start >= begin)
+}
+
+// The batches from this position on hold just the faults from it on, so a run may begin there.
+pub spec fn Ledger.can_go_back_to(self, begin: Int) -> Bool {
+  every phrase: PhraseId {
+    held_from(@batches_of(phrase), begin) == standing_from(@standing, phrase, begin)
+  }
+}
+
+pub spec fn Ledger.ends_before(self, limit: Int) -> Bool {
+  (every fault in @standing { fault.start < limit and fault.end < limit })
+    and every phrase: PhraseId {
+      every batch in @batches_of(phrase) { batch.start < limit }
+    }
+}
+
+pub spec fn Line.place(self, fault: Match) -> Fault {
+  Fault { phrase: fault.phrase, start: @offset + fault.start, end: @offset + fault.end }
+}
+
+pub spec fn Line.has_begun_since(self, begin: Int) -> Bool {
+  @latest_begin is some(latest) and begin <= latest
+}
+
+pub spec fn Line.next_offset(self) -> Int { @offset + @text.size + 1 }
+
+pub spec fn is_in_a_run(fault: Fault, ended: [Run], tests: [Test]) -> Bool {
+  any run in ended {
+    run.test < tests.size
+      and tests[run.test].excuses.has(fault.phrase)
+      and run.start <= fault.start
+      and fault.end <= run.end
+  }
+}
+
+pub spec fn left_by(ended: [Run], tests: [Test], faults: [Fault]) -> [Fault] {
+  faults.filter(fault => not is_in_a_run(fault, ended, tests))
+}
+
+pub spec fn Ledger.is_ready_for(self, line: Line, faults: [Match], ended: [Run]) -> Bool {
+  @is_balanced()
+    and @ends_before(line.offset)
+    and excuses.are_within(faults, line.text.size)
+    and runs.are_ordered(ended)
+    and every run in ended {
+      line.offset <= run.end and line.has_begun_since(run.start) and @can_go_back_to(run.start)
+    }
+}
+
+pub fn Ledger.new(window: Window) -> Ledger {
+  claim result.tally.window == window and result.standing.is_empty()
+  claim every phrase: PhraseId { result.seen(phrase) == 0 }
+  claim result.is_balanced() and result.ends_before(0)
+
+  Ledger { tally: Tally(window) }
+}
 
 // Takes a line's faults and the runs that end in it, each in the order of their ends.
 pub fn Ledger.add_line(edit self, line: Line, faults: [Match], ended: [Run], tests: [Test]) {
-  var done = 0
-  for run in ended {
-    while done < faults.size and line.offset + faults[done].end <= run.end {
-      @add(line, faults[done])
-      done += 1
-    }
-
-    for phrase in tests[run.test].excuses { @excuse(phrase, run.start) }
+  claim @tally.window == old @tally.window
+  claim every phrase: PhraseId {
+    @seen(phrase) == (old self).seen(phrase) + faults.count(fault => fault.phrase == phrase)
   }
 
-  for at in done..faults.size { @add(line, faults[at]) }
+  claim if (old self).is_ready_for(line, faults, ended) {
+    @follows(old self, line)
+      and @standing == left_by(ended, tests, old @standing + faults.map(fault => line.place(fault)))
+  }
+
+  spec is_ready = @is_ready_for(line, faults, ended)
+  var done = 0
+  for at, run in ended {
+    invariant 0 <= done <= faults.size and @tally.window == old @tally.window
+    invariant every phrase: PhraseId {
+      @seen(phrase)
+        == (old self).seen(phrase) + faults[..done].count(fault => fault.phrase == phrase)
+    }
+
+    invariant if is_ready { @follows(old self, line) }
+    invariant if is_ready { runs.is_split_at(done, faults, line.offset, ended[..at]) }
+    invariant if is_ready {
+      @standing == left_by(
+        ended[..at],
+        tests,
+        old @standing + faults[..done].map(fault => line.place(fault)),
+      )
+    }
+
+    next = excuses.first_past(faults, done, run.end - line.offset)
+    spec before = old @standing + faults[..done].map(fault => line.place(fault))
+    spec added = faults[done..next].map(fault => line.place(fault))
+    @add_all(line, faults[done..next])
+    proof if is_ready {
+      prove before + added == old @standing + faults[..next].map(fault => line.place(fault))
+      later_faults_stay(ended[..at], tests, before, added)
+      prove @can_go_back_to(run.start)
+      prove every fault in before + added { fault.end <= run.end }
+      prove ended[..at + 1] == ended[..at] + [run]
+      one_more_run(ended[..at], run, tests, before + added)
+    }
+
+    @excuse_all(tests[run.test].excuses, run.start)
+    done = next
+  }
+
+  spec before = old @standing + faults[..done].map(fault => line.place(fault))
+  spec added = faults[done..].map(fault => line.place(fault))
+  @add_all(line, faults[done..])
+  proof if is_ready {
+    prove before + added == old @standing + faults.map(fault => line.place(fault))
+    later_faults_stay(ended, tests, before, added)
+  }
+}
+
+// What stays true from one line to the next.
+pub spec fn Ledger.follows(self, earlier: Ledger, line: Line) -> Bool {
+  @is_balanced() and @ends_before(line.next_offset()) and every begin: Int {
+    if earlier.can_go_back_to(begin) and line.has_begun_since(begin) { @can_go_back_to(begin) }
+  }
+}
+
+fn Ledger.add_all(edit self, line: Line, faults: [Match]) {
+  claim @tally.window == old @tally.window
+  claim every phrase: PhraseId {
+    @seen(phrase) == (old self).seen(phrase) + faults.count(fault => fault.phrase == phrase)
+  }
+
+  claim @standing == old @standing + faults.map(fault => line.place(fault))
+  claim if (old self).follows(old self, line)
+      and faults.all(fault => fault.start <= fault.end <= line.text.size) {
+    @follows(old self, line)
+  }
+
+  for at, fault in faults {
+    invariant @tally.window == old @tally.window
+    invariant every phrase: PhraseId {
+      @seen(phrase) == (old self).seen(phrase) + faults[..at].count(each => each.phrase == phrase)
+    }
+
+    invariant @standing == old @standing + faults[..at].map(each => line.place(each))
+    invariant if (old self).follows(old self, line)
+        and faults.all(each => each.start <= each.end <= line.text.size) {
+      @follows(old self, line)
+    }
+
+    @add(line, fault)
+  }
 }
 
 fn Ledger.add(edit self, line: Line, fault: Match) {
+  claim @tally.window == old @tally.window
+  claim every phrase: PhraseId {
+    @seen(phrase) == (old self).seen(phrase) + Int(phrase == fault.phrase)
+  }
+
+  claim @standing == old @standing + [line.place(fault)]
+  claim if (old self).is_balanced() { @is_balanced() }
+  claim if (old self).ends_before(line.next_offset())
+      and fault.start <= fault.end <= line.text.size {
+    @ends_before(line.next_offset())
+  }
+
+  claim every begin: Int {
+    if (old self).can_go_back_to(begin) and line.has_begun_since(begin) { @can_go_back_to(begin) }
+  }
+
+  @standing = proof_only(@standing + [line.place(fault)])
   slot = @tally.add(
     fault.phrase,
     line.time,
@@ -56,20 +233,113 @@ fn Ledger.add(edit self, line: Line, fault: Match) {
 
   // No run can hold a fault that comes before every begin.
   latest_begin = line.latest_begin else return
-  edit batches = @batches.get_or_insert(fault.phrase, [])
+  add_to_batch(
+    edit @batches.get_or_insert(fault.phrase, []),
+    line.offset + fault.start,
+    slot,
+    latest_begin,
+  )
+}
+
+fn add_to_batch(edit batches: List<Batch>, start: Int, slot: Int, latest_begin: Int) {
+  require batches.is_empty() or batches[batches.size - 1].start <= start
+  claim if are_sorted(old batches) { are_sorted(batches) }
+  claim every limit: Int {
+    if start < limit and (old batches).all(batch => batch.start < limit) {
+      batches.all(batch => batch.start < limit)
+    }
+  }
+
+  claim every begin: Int {
+    if begin <= latest_begin {
+      held_from(batches, begin) == held_from(old batches, begin) + Int(start >= begin)
+    }
+  }
+
   if edit batches.last() is some(last) and last.slot == slot and last.start >= latest_begin {
     last.count += 1
   } else {
-    batches.push(Batch { start: line.offset + fault.start, slot, count: 1 })
+    batches.push(Batch { start, slot, count: 1 })
   }
+}
+
+fn Ledger.excuse_all(edit self, phrases: [PhraseId], begin: Int) {
+  claim @tally.window == old @tally.window
+  claim every phrase: PhraseId { @seen(phrase) == (old self).seen(phrase) }
+  claim @standing
+    == (old @standing).filter(fault => not (phrases.has(fault.phrase) and fault.start >= begin))
+  claim if (old self).can_go_back_to(begin) { @keeps_promises_of(old self) }
+
+  for at, phrase in phrases {
+    invariant @tally.window == old @tally.window
+    invariant every each: PhraseId { @seen(each) == (old self).seen(each) }
+    invariant @standing == (old @standing).filter(
+      fault => not (phrases[..at].has(fault.phrase) and fault.start >= begin)
+    )
+    invariant if (old self).can_go_back_to(begin) { @keeps_promises_of(old self) }
+
+    @excuse(phrase, begin)
+    proof one_more_phrase(old @standing, phrases, at, begin)
+  }
+}
+
+spec fn Ledger.keeps_promises_of(self, earlier: Ledger) -> Bool {
+  (if earlier.is_balanced() { @is_balanced() })
+    and (every limit: Int {
+      if earlier.ends_before(limit) { @ends_before(limit) }
+    })
+    and every begin: Int {
+      if earlier.can_go_back_to(begin) { @can_go_back_to(begin) }
+    }
 }
 
 // Takes back the phrase's faults that start at a begin or after it.
 fn Ledger.excuse(edit self, phrase: PhraseId, begin: Int) {
+  claim @tally.window == old @tally.window
+  claim every each: PhraseId { @seen(each) == (old self).seen(each) }
+  claim @standing == without(old @standing, phrase, begin)
+  claim if (old self).can_go_back_to(begin) { @keeps_promises_of(old self) }
+
+  proof what_is_left(@standing, phrase, begin)
+  @standing = proof_only(without(@standing, phrase, begin))
   edit batches = @batches.get(phrase) else return
+  count = take_back(edit @tally, edit batches, phrase, begin)
+  if count > 0 { @excused.get_or_insert(phrase, 0) += count }
+}
+
+// Returns how many faults were in the batches that it took back.
+fn take_back(edit tally: Tally, edit batches: List<Batch>, phrase: PhraseId, begin: Int) -> Size {
+  proved require are_sorted(batches)
+  claim tally.window == old tally.window and result == held_from(old batches, begin)
+  claim every each: PhraseId {
+    tally.counted(each) == (old tally).counted(each) - if each == phrase { result } else { 0 }
+  }
+
+  claim batches.is_prefix_of(old batches)
+  claim every other: Int {
+    held_from(batches, other)
+      == held_from(old batches, other) - held_from(old batches, max(other, begin))
+  }
+
+  var count: Size = 0
   while batches.last() is some(last) and last.start >= begin {
-    @tally.take_back(phrase, last.slot, last.count)
-    @excused.get_or_insert(phrase, 0) += last.count
+    invariant tally.window == old tally.window and batches.is_prefix_of(old batches)
+    invariant count + held_from(batches, begin) == held_from(old batches, begin)
+    invariant every each: PhraseId {
+      tally.counted(each) == (old tally).counted(each) - if each == phrase { count } else { 0 }
+    }
+
+    invariant every other: Int {
+      held_from(batches, other) - held_from(batches, max(other, begin))
+        == held_from(old batches, other) - held_from(old batches, max(other, begin))
+    }
+
+    tally.take_back(phrase, last.slot, last.count)
+    count += last.count
     _ = batches.pop()
   }
+
+  prove every batch in batches { batch.start < begin }
+  prove every other: Int { held_from(batches, max(other, begin)) == 0 }
+  count
 }

@@ -2,6 +2,7 @@
 //
 // A run may span lines, so its positions count bytes from the start of the log as it's scanned.
 import ./catalog { PhraseId, Test, TestId }
+import ./excuses { Match }
 import ./rules { Mark, Span }
 
 // The bytes from `start` up to `end` of a line, where one of a test's banners was found.
@@ -220,4 +221,12 @@ fn Pairing.broken_begins(self, id: TestId) -> Count? {
   begin = @open.get(id) else return @broken.get(id)
   earlier = @broken.get(id) else Count { first_line: begin.line_number }
   Count { ..earlier, times: earlier.times + 1 }
+}
+
+// Of the matches in a line that starts at `offset`, just the first `done` end by the last run's
+// end.
+pub spec fn is_split_at(done: Int, matches: [Match], offset: Int, ended: [Run]) -> Bool {
+  every at, each in matches {
+    (at < done) == (ended.size > 0 and offset + each.end <= ended[ended.size - 1].end)
+  }
 }
