@@ -60,11 +60,15 @@ spec fn has_earliest_starts(earliest: Map<PhraseId, Int>, contexts: [Match], fro
     })
 }
 
+pub spec fn are_ordered(matches: [Match]) -> Bool {
+  every j in 0..matches.size {
+    every i in 0..j { matches[i].end <= matches[j].end }
+  }
+}
+
 // The matches lie in a line of this size, in the order of their ends.
 pub spec fn are_within(matches: [Match], size: Int) -> Bool {
-  every j, each in matches {
-    0 <= each.start <= each.end <= size and every i in 0..j { matches[i].end <= each.end }
-  }
+  are_ordered(matches) and every each in matches { 0 <= each.start <= each.end <= size }
 }
 
 // Returns the position of the first match, from `from` on, that ends after `end`.
