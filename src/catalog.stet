@@ -27,7 +27,7 @@ pub data Test {
   end: Text,
   excuses: List<PhraseId> = [],
   expects: List<PhraseId> = [],
-}
+} where not begin.contains(end) and not end.contains(begin)
 
 // If there's a `finish_text`, a log that lacks it is from a burn-in that didn't finish.
 pub data Catalog { phrases: List<Phrase>, tests: List<Test> = [], finish_text: Text? = none }

@@ -2,9 +2,10 @@
 import extra/multi_search
 import ./catalog { Catalog, Phrase, PhraseId, Test, TestId }
 import ./excuses { Match }
+import ./rules { Mark }
 import ./runs { Banner }
 
-part proofs/matcher
+part proofs/banners, proofs/matcher
 
 // The spec's rule: where the phrase occurs in the line, outside every one of its own contexts.
 pub spec fn unexcused_starts(phrase: Phrase, line: [u8]) -> [Int] {
@@ -55,11 +56,21 @@ pub type Matcher {
   claim every phrase in @phrases {
     @texts.has(phrase.text) and every context in phrase.benign { @texts.has(context) }
   }
+  claim every needle, text in @texts { are_banner_roles_of(text, @roles[needle], @tests) }
+  claim every listed in @tests { @texts.has(listed.begin) and @texts.has(listed.end) }
+  claim every listed in @tests { listed.expects.all(id => id < @phrases.size) }
 
 spec fn are_roles_of(text: Str, roles: [Role], phrases: [Phrase]) -> Bool {
   every id: PhraseId {
     roles.count_of(:fault(id)) == Int(id < phrases.size and phrases[id].text == text)
       and roles.has(:context(id)) == (id < phrases.size and phrases[id].benign.has(text))
+  }
+}
+
+spec fn are_banner_roles_of(text: Str, roles: [Role], tests: [Test]) -> Bool {
+  every id: TestId {
+    roles.count_of(:begin(id)) == Int(id < tests.size and tests[id].begin == text)
+      and roles.count_of(:end(id)) == Int(id < tests.size and tests[id].end == text)
   }
 }
 
@@ -69,11 +80,33 @@ pub spec fn Matcher.is_for(self, wanted: Catalog) -> Bool {
 
 // Returns none if the catalog is too large to search for.
 pub fn Matcher.of(wanted: Catalog) -> Matcher? {
+  require every listed in wanted.tests { listed.expects.all(id => id < wanted.phrases.size) }
   claim if result is some(matcher) { matcher.is_for(wanted) }
 
-  phrases = wanted.phrases
+  var roles = phrase_roles(wanted.phrases)
+  add_banner_roles(edit roles, wanted)
+  texts = roles.keys()
+  needles = texts.map(text => text.bytes)
+  searcher = try multi_search.compile(needles, :overlapping, ignore_case: false)
+  Matcher {
+    phrases: wanted.phrases,
+    tests: wanted.tests,
+    finish_text: wanted.finish_text,
+    searcher,
+    texts,
+    roles: roles.values(),
+  }
+}
+
+fn phrase_roles(phrases: [Phrase]) -> Map<Text, List<Role>> {
+  claim are_roles_for(result, phrases, [])
+
   var roles = Map<Text, List<Role>>()
   for id, phrase in phrases {
+    invariant every _, listed in roles {
+      every role in listed { role is :fault(_) | :context(_) }
+    }
+
     invariant every text, listed in roles { are_roles_of(text, listed, phrases[..id]) }
     invariant every done in phrases[..id] {
       roles.has(done.text) and every context in done.benign { roles.has(context) }
@@ -81,6 +114,10 @@ pub fn Matcher.of(wanted: Catalog) -> Matcher? {
 
     roles.get_or_insert(phrase.text, []).push(:fault(id))
     for at, context in phrase.benign {
+      invariant every _, listed in roles {
+        every role in listed { role is :fault(_) | :context(_) }
+      }
+
       invariant every text, listed in roles {
         every other: PhraseId {
           listed.count_of(:fault(other)) == Int(other <= id and phrases[other].text == text)
@@ -100,23 +137,32 @@ pub fn Matcher.of(wanted: Catalog) -> Matcher? {
     }
   }
 
-  tests = wanted.tests
-  for id, listed in tests {
-    roles.get_or_insert(listed.begin, []).push(:begin(id))
-    roles.get_or_insert(listed.end, []).push(:end(id))
+  roles
+}
+
+fn add_banner_roles(edit roles: Map<Text, List<Role>>, wanted: Catalog) {
+  proved require are_roles_for(roles, wanted.phrases, [])
+  claim are_roles_for(roles, wanted.phrases, wanted.tests)
+
+  for id, listed in wanted.tests {
+    invariant are_roles_for(roles, wanted.phrases, wanted.tests[..id])
+
+    spec before = roles
+    add_role(edit roles, listed.begin, :begin(id))
+    add_role(edit roles, listed.end, :end(id))
+    proof one_more_test(before, roles, wanted.phrases, wanted.tests[..id], listed)
+    prove wanted.tests[..id + 1] == wanted.tests[..id] + [listed]
+  }
+}
+
+fn add_role(edit roles: Map<Text, List<Role>>, text: Str, role: Role) {
+  claim every other: Text {
+    roles.has(other) == ((old roles).has(other) or other == text)
+      and roles_at(roles, other)
+        == roles_at(old roles, other) + if other == text { [role] } else { [] }
   }
 
-  texts = roles.keys()
-  needles = texts.map(text => text.bytes)
-  searcher = try multi_search.compile(needles, :overlapping, ignore_case: false)
-  Matcher {
-    phrases,
-    tests,
-    finish_text: wanted.finish_text,
-    searcher,
-    texts,
-    roles: roles.values(),
-  }
+  roles.get_or_insert(text, []).push(role)
 }
 
 // multi_search isn't proved to find overlapping matches, so the claims that need it say so by this.
@@ -143,52 +189,66 @@ fn Matcher.hits_in(self, line: [u8]) -> List<Hit> {
   hits
 }
 
+// The sightings are just those that the rules call for.
+pub spec fn Matcher.describes(self, seen: Sightings, line: [u8]) -> Bool {
+  excuses.are_within(seen.matches, line.size)
+    and excuses.are_within(seen.faults, line.size)
+    and (every each in seen.matches { @is_whole_phrase(each) })
+    and (every each in seen.faults { @is_whole_phrase(each) })
+    and (every id, phrase in @phrases {
+      starts_of(seen.matches, id) == occurrences(phrase.text, line)
+        and starts_of(seen.faults, id) == unexcused_starts(phrase, line)
+    })
+    and runs.are_in_order(seen.banners)
+    and (every banner in seen.banners { 0 <= banner.start <= banner.end <= line.size })
+    and every id, listed in @tests {
+      runs.marks_of(seen.banners, id) == rules.marks_before(line.size, line, listed)
+    }
+}
+
 pub fn Matcher.sightings_in(self, line: [u8]) -> Sightings {
   claim every fault in result.faults { fault.phrase < @phrases.size }
-
-  claim if @is_search_exact() {
-    every id, phrase in @phrases {
-      starts_of(result.faults, id) == unexcused_starts(phrase, line)
-    }
-  }
+  claim if result.matches.is_empty() { result.faults.is_empty() }
+  claim if @is_search_exact() { @describes(result, line) }
 
   hits = @hits_in(line)
-  if hits.is_empty() { return Sightings { matches: [], faults: [], banners: [] } }
+  if hits.is_empty() {
+    proof if @is_search_exact() { sightings_follow_the_rules(self, line, hits, [], [], [], []) }
+    return Sightings { matches: [], faults: [], banners: [] }
+  }
 
   (matches, contexts, banners) = @sort_by_role(hits)
-  proof if @is_search_exact() { excuses_follow_the_rule(self, line, hits, matches, contexts) }
   faults = excuses.unexcused(matches, contexts)
+  proof if @is_search_exact() {
+    sightings_follow_the_rules(self, line, hits, matches, contexts, faults, banners)
+  }
+
   Sightings { matches, faults, banners }
 }
 
 // Returns the matches of phrases, those of contexts, and then the banners.
 fn Matcher.sort_by_role(self, hits: [Hit]) -> (List<Match>, List<Match>, List<Banner>) {
+  require every at in 1..hits.size { hits[at - 1].end <= hits[at].end }
   claim @are_faults_of(hits, result.0) and @are_contexts_of(hits, result.1)
+  claim @are_banners_of(hits, result.2)
+  claim excuses.are_ordered(result.0) and runs.are_in_order(result.2)
 
   var faults = List<Match>(), contexts = List<Match>(), banners = List<Banner>()
   for at, hit in hits {
     invariant @are_faults_of(hits[..at], faults)
     invariant @are_contexts_of(hits[..at], contexts)
+    invariant @are_banners_of(hits[..at], banners)
+    invariant excuses.are_ordered(faults) and runs.are_in_order(banners)
+    invariant every fault in faults { at > 0 and fault.end <= hits[at - 1].end }
+    invariant every banner in banners { at > 0 and banner.end <= hits[at - 1].end }
 
     start = hit.end - @texts[hit.needle].size
     roles = @roles[hit.needle]
-    spec earlier_faults = faults
-    spec earlier_contexts = contexts
+    spec (earlier_faults, earlier_contexts, earlier_banners) = (faults, contexts, banners)
     for done, role in roles {
-      invariant every fault in faults { @is_whole_phrase(fault) }
-      invariant every id: PhraseId {
-        starts_of(faults, id)
-          == starts_of(earlier_faults, id)
-            + if roles[..done].has(:fault(id)) { [start] } else { [] }
-      }
-
-      invariant every context: Match {
-        contexts.has(context)
-          == (earlier_contexts.has(context)
-            or (context.start == start
-              and context.end == hit.end
-              and roles[..done].has(:context(context.phrase))))
-      }
+      invariant faults == earlier_faults + faults_for(roles[..done], start, hit.end)
+      invariant contexts == earlier_contexts + contexts_for(roles[..done], start, hit.end)
+      invariant banners == earlier_banners + banners_for(roles[..done], start, hit.end)
 
       match role {
         :fault(phrase) => faults.push(Match { phrase, start, end: hit.end })
@@ -197,6 +257,11 @@ fn Matcher.sort_by_role(self, hits: [Hit]) -> (List<Match>, List<Match>, List<Ba
         :end(id) => banners.push(Banner { test: id, is_begin: false, start, end: hit.end })
       }
     }
+
+    prove hits[..at + 1] == hits[..at] + [hit]
+    proof one_more_hit_of_faults(self, hits[..at], hit, start, earlier_faults)
+    proof one_more_hit_of_contexts(self, hits[..at], hit, start, earlier_contexts)
+    proof one_more_hit_of_banners(self, hits[..at], hit, start, earlier_banners)
   }
 
   (faults, contexts, banners)

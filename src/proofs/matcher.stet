@@ -1,7 +1,7 @@
 // Why the matches that are left in a line are those that the spec's rule leaves.
 part of matcher
 
-spec fn Matcher.is_whole_phrase(self, fault: Match) -> Bool {
+pub spec fn Matcher.is_whole_phrase(self, fault: Match) -> Bool {
   fault.phrase < @phrases.size and fault.end == fault.start + @phrases[fault.phrase].text.size
 }
 
@@ -25,6 +25,110 @@ spec fn Matcher.is_context_at(self, hit: Hit, context: Match) -> Bool {
     and @phrases[context.phrase].benign.has(@texts[hit.needle])
     and context.end == hit.end
     and context.start == hit.end - @texts[hit.needle].size
+}
+
+spec fn faults_for(roles: [Role], start: Int, end: Int) -> [Match] {
+  require Int.min_value() <= start <= end <= Int.max_value()
+  claim every each in result {
+    each.start == start and each.end == end and roles.has(:fault(each.phrase))
+  }
+
+  claim every id: PhraseId {
+    result.count(each => each.phrase == id) == roles.count_of(:fault(id))
+  }
+
+  last = roles.last() else return []
+  faults_for(roles[..roles.size - 1], start, end)
+    + if last is :fault(phrase) { [Match { phrase, start, end }] } else { [] }
+}
+
+spec fn contexts_for(roles: [Role], start: Int, end: Int) -> [Match] {
+  require Int.min_value() <= start <= end <= Int.max_value()
+  claim every each: Match {
+    result.has(each)
+      == (each.start == start and each.end == end and roles.has(:context(each.phrase)))
+  }
+
+  last = roles.last() else return []
+  contexts_for(roles[..roles.size - 1], start, end)
+    + if last is :context(phrase) { [Match { phrase, start, end }] } else { [] }
+}
+
+spec fn Matcher.starts_at(self, hit: Hit, start: Int) -> Bool {
+  0 <= hit.needle < @texts.size and start == hit.end - @texts[hit.needle].size
+}
+
+proof fn one_more_hit_of_faults(
+  search: Matcher,
+  hits: [Hit],
+  hit: Hit,
+  start: Int,
+  faults: [Match],
+) {
+  require Int.min_value() <= start, search.starts_at(hit, start), search.are_faults_of(hits, faults)
+  claim search.are_faults_of(
+    hits + [hit],
+    faults + faults_for(search.roles[hit.needle], start, hit.end),
+  )
+
+  added = faults_for(search.roles[hit.needle], start, hit.end)
+  prove every id, phrase in search.phrases {
+    starts_of(added, id) == if phrase.text == search.texts[hit.needle] { [start] } else { [] }
+  } by {
+    prove starts_of(added, id).size == Int(phrase.text == search.texts[hit.needle])
+  }
+}
+
+proof fn one_more_hit_of_contexts(
+  search: Matcher,
+  hits: [Hit],
+  hit: Hit,
+  start: Int,
+  contexts: [Match],
+) {
+  require Int.min_value() <= start,
+    search.starts_at(hit, start),
+    search.are_contexts_of(hits, contexts)
+  claim search.are_contexts_of(
+    hits + [hit],
+    contexts + contexts_for(search.roles[hit.needle], start, hit.end),
+  )
+}
+
+proof fn sightings_follow_the_rules(
+  search: Matcher,
+  line: [u8],
+  hits: [Hit],
+  matches: List<Match>,
+  contexts: [Match],
+  faults: List<Match>,
+  banners: List<Banner>,
+) {
+  require are_all_hits(hits, search.texts, line), search.are_faults_of(hits, matches)
+  require search.are_contexts_of(hits, contexts), search.are_banners_of(hits, banners)
+  require excuses.are_ordered(matches), runs.are_in_order(banners)
+  require faults == matches.filter(each => not excuses.is_excused(each, contexts))
+  claim search.describes(Sightings { matches, faults, banners }, line)
+
+  excuses_follow_the_rule(search, line, hits, matches, contexts)
+  matches_are_in_the_line(search, line, hits, matches)
+  banners_follow_the_rule(search, line, hits, banners)
+  prove excuses.are_ordered(faults)
+}
+
+proof fn matches_are_in_the_line(search: Matcher, line: [u8], hits: [Hit], matches: [Match]) {
+  require are_all_hits(hits, search.texts, line), search.are_faults_of(hits, matches)
+  claim every id, phrase in search.phrases {
+    starts_of(matches, id) == occurrences(phrase.text, line)
+  }
+
+  claim every each in matches { 0 <= each.start <= each.end <= line.size }
+
+  prove every id, phrase in search.phrases {
+    starts_of(matches, id) == occurrences(phrase.text, line)
+  }
+
+  prove every each in matches { starts_of(matches, each.phrase).has(each.start) }
 }
 
 proof fn excuses_follow_the_rule(
