@@ -1,11 +1,15 @@
 // Reads one board's log a line at a time, and gives the board its verdict.
 import ./catalog { Phrase, PhraseId, Severity, Test }
+import ./excuses
 import ./findings { Finding, Window }
-import ./ledger { Ledger, Line }
+import ./ledger { Fault, Ledger, Line }
 import ./matcher { Matcher, Sightings }
 import ./misses { Misses }
+import ./rules
 import ./runs { Lapse, Pairing, Run }
 import ./stamps
+
+part proofs/board
 
 pub table Verdict | label: Str {
   failed          | "FAIL"
@@ -24,16 +28,21 @@ pub data Board {
   is_unfinished: Bool,
 }
 
-// The counts add up to the matches in the lines that aren't excused, blank means blank, and
-// unfinished means that no line holds the finish text.
+// The findings count just the matches that aren't ignored, and tests excused the rest of those that
+// no context does. There's a lapse exactly when a begin is broken or a run misses, blank means
+// blank, and unfinished means that no line holds the finish text.
 pub spec fn Board.accounts_for(self, lines: [List<u8>], search: Matcher) -> Bool {
+  opaque
   @is_blank == are_blank(lines)
     and @is_unfinished == are_unfinished(lines, search)
     and (every finding in @findings { finding.count >= 1 and finding.phrase < search.phrases.size })
     and if search.is_search_exact() {
-      every id, phrase in search.phrases {
-        findings.total(@findings, id) + (@excused.get(id) else 0) == count_in(lines, phrase)
-      }
+      @lapses.is_empty() == not rules.has_lapse(lines, search.tests, search.phrases)
+        and every id, phrase in search.phrases {
+          findings.total(@findings, id)
+              == rules.counted_starts(lines, search.tests, id, phrase).size
+            and findings.total(@findings, id) + (@excused.get(id) else 0) == count_in(lines, phrase)
+        }
     }
 }
 
@@ -73,18 +82,22 @@ pub spec fn Scan.accounts_for_its_lines(self, search: Matcher) -> Bool {
   opaque
   @is_blank == are_blank(@lines)
     and @is_unfinished(search) == are_unfinished(@lines, search)
-    and (every id: PhraseId { id < search.phrases.size or @ledger.tally.counted(id) == 0 })
+    and (every id: PhraseId { id < search.phrases.size or @ledger.seen(id) == 0 })
     and if search.is_search_exact() {
-      every id, phrase in search.phrases { @ledger.seen(id) == count_in(@lines, phrase) }
+      @offset == rules.size_of(@lines) and are_tracked(@ledger, @pairing, @misses, @lines, search)
     }
 }
 
 pub fn Scan.new(window: Window) -> Scan {
-  claim result.is_blank and not result.has_finish_text and result.lines.is_empty()
-  claim result.window() == window
-  claim every phrase: PhraseId { result.ledger.seen(phrase) == 0 }
+  claim result.lines.is_empty() and result.window() == window
+  claim every search: Matcher { result.accounts_for_its_lines(search) }
 
-  Scan { ledger: Ledger(window), pairing: Pairing(), misses: Misses() }
+  scan = Scan { ledger: Ledger(window), pairing: Pairing(), misses: Misses() }
+  prove every search: Matcher {
+    are_tracked(scan.ledger, scan.pairing, scan.misses, [], search)
+  }
+
+  scan
 }
 
 pub fn Scan.add_line(edit self, search: Matcher, line: [u8]) {
@@ -98,7 +111,6 @@ pub fn Scan.add_line(edit self, search: Matcher, line: [u8]) {
   claim @lines == old @lines + [line]
   claim if (old self).accounts_for_its_lines(search) { @accounts_for_its_lines(search) }
 
-  @lines = proof_only(@lines + [line])
   @line_count += 1
   if @is_blank { @is_blank = line.all(byte => byte <= ' ') }
   if not @has_finish_text and search.finish_text is some(text) {
@@ -111,22 +123,65 @@ pub fn Scan.add_line(edit self, search: Matcher, line: [u8]) {
     @elapsed = stamp - first
   }
 
-  // Most lines have nothing in them, so they skip this.
   seen = search.sightings_in(line)
-  if not (seen.matches.is_empty() and seen.banners.is_empty()) { @record(seen, line, search.tests) }
+  if seen.matches.is_empty() and seen.banners.is_empty() {
+    // Most lines have nothing in them, so they skip the rest.
+    proof if @is_ready_for(seen, line, search) {
+      nothing_seen_changes_nothing(@ledger, @pairing, @misses, @lines, line, seen, search)
+    }
+  } else {
+    @record(seen, line, search)
+  }
+
+  @lines = proof_only(@lines + [line])
   @offset += line.size + 1
 }
 
-fn Scan.record(edit self, seen: Sightings, text: [u8], tests: [Test]) {
+fn Scan.record(edit self, seen: Sightings, text: [u8], search: Matcher) {
+  claim @window() == (old self).window()
+  claim every phrase: PhraseId {
+    @ledger.seen(phrase)
+      == (old self).ledger.seen(phrase) + seen.faults.count(fault => fault.phrase == phrase)
+  }
+
+  claim if (old self).is_ready_for(seen, text, search) {
+    are_tracked(@ledger, @pairing, @misses, @lines + [text], search)
+  }
+
+  spec is_ready = @is_ready_for(seen, text, search)
   var ended = List<Run>()
-  if not tests.is_empty() {
+  if not search.tests.is_empty() {
     ended = @pairing.add_line(seen.banners, @offset, @line_count)
-    @misses.add_line(seen.matches, @offset, ended, tests)
+    @misses.add_line(seen.matches, @offset, ended, search.tests)
   }
 
   latest_begin = @pairing.latest_begin
   line = Line { text, number: @line_count, time: @elapsed, offset: @offset, latest_begin }
-  @ledger.add_line(line, seen.faults, ended, tests)
+  proof if is_ready {
+    one_more_line(@lines, text)
+    if not search.tests.is_empty() {
+      banners_follow(old @pairing, @pairing, @lines, text, seen, ended, search)
+      misses_follow(old @misses, @misses, @lines, text, seen, ended, search)
+    }
+
+    prove are_new_runs(ended, @lines, text, search.tests)
+    ledger.can_go_back_to_what_is_ahead(@ledger, @offset)
+    prove every start: Int {
+      if @pairing.is_open_at(start) {
+        @ledger.can_go_back_to(start) and line.has_begun_since(start)
+      }
+    }
+
+    prove @ledger.is_ready_for(line, seen.faults, ended)
+  }
+
+  @ledger.add_line(line, seen.faults, ended, search.tests)
+  proof if is_ready {
+    standing_follows(old @ledger.standing, @lines, line, seen, ended, search)
+    counts_follow(old @ledger, @ledger, @lines, text, seen, search)
+    prove tracks_faults(@ledger, @lines + [text], search)
+    prove tracks_misses(@misses, @lines + [text], search)
+  }
 }
 
 fn Scan.is_unfinished(self, search: Matcher) -> Bool {
@@ -142,6 +197,12 @@ pub fn Scan.finish(self, search: Matcher) -> Board {
 
   claim every phrase: PhraseId {
     findings.total(result.findings, phrase) == @ledger.tally.counted(phrase)
+  }
+
+  claim if @accounts_for_its_lines(search) { result.accounts_for(@lines, search) }
+
+  proof if @accounts_for_its_lines(search) and search.is_search_exact() {
+    the_end_follows(@ledger, @pairing, @misses, @lines, search)
   }
 
   Board {
@@ -175,12 +236,82 @@ pub fn Board.verdict(self, phrases: [Phrase]) -> Verdict {
 // A faulty board isn't shipped, and a sound one isn't scrapped: the verdict, in terms of the log.
 pub proof fn verdict_follows_the_log(log: Board, lines: [List<u8>], search: Matcher) {
   require search.is_search_exact(), log.accounts_for(lines, search)
-  claim (log.verdict(search.phrases) == :failed)
-    == any phrase in search.phrases { phrase.severity == :critical and is_in(lines, phrase) }
+  claim (log.verdict(search.phrases) == :failed) == any id, phrase in search.phrases {
+    phrase.severity == :critical and is_in(lines, search, id)
+  }
+
   claim (log.verdict(search.phrases) == :passed)
     == (not are_blank(lines)
       and not are_unfinished(lines, search)
-      and every phrase in search.phrases { phrase.severity == :info or not is_in(lines, phrase) })
+      and not rules.has_lapse(lines, search.tests, search.phrases)
+      and every id, phrase in search.phrases {
+        phrase.severity == :info or not is_in(lines, search, id)
+      })
+
+  prove every id in 0..search.phrases.size {
+    is_in(lines, search, id) == any finding in log.findings { finding.phrase == id }
+  } by {
+    a_total_needs_a_finding(log.findings, id)
+  }
+}
+
+// A board that crashed in a test isn't shipped.
+pub proof fn no_pass_with_a_broken_begin(
+  log: Board,
+  lines: [List<u8>],
+  search: Matcher,
+  listed: Test,
+) {
+  require search.is_search_exact(), log.accounts_for(lines, search), search.tests.has(listed)
+  claim if rules.has_broken_begin(rules.marks_in(lines, listed)) {
+    log.verdict(search.phrases) != :passed
+  }
+}
+
+// Nothing hides a fault whose tests never print their end, however often they begin.
+pub proof fn no_excuse_without_an_end(
+  log: Board,
+  lines: [List<u8>],
+  search: Matcher,
+  id: PhraseId,
+) {
+  require search.is_search_exact(), log.accounts_for(lines, search), id < search.phrases.size
+  require every listed in search.tests {
+    not listed.excuses.has(id) or every line in lines { not line.contains(listed.end) }
+  }
+
+  claim findings.total(log.findings, id) == count_in(lines, search.phrases[id])
+
+  prove every listed in search.tests {
+    if listed.excuses.has(id) { rules.runs_in(lines, listed).is_empty() }
+  } by {
+    no_end_means_no_run(lines, listed)
+  }
+
+  faults_are_counted(lines, search.phrases[id])
+}
+
+// Tests lose no fault: what they excused is just what the same phrases would add without them.
+pub proof fn tests_lose_no_fault(
+  log: Board,
+  search: Matcher,
+  plain_log: Board,
+  plain: Matcher,
+  lines: [List<u8>],
+) {
+  require search.is_search_exact(), log.accounts_for(lines, search)
+  require plain.is_search_exact(), plain_log.accounts_for(lines, plain)
+  require identical(plain.phrases, search.phrases), plain.tests.is_empty()
+  claim every id in 0..search.phrases.size {
+    findings.total(log.findings, id) + (log.excused.get(id) else 0)
+      == findings.total(plain_log.findings, id)
+  }
+
+  prove every id, phrase in plain.phrases {
+    findings.total(plain_log.findings, id) == count_in(lines, phrase)
+  } by {
+    no_excuse_without_an_end(plain_log, lines, plain, id)
+  }
 }
 
 // A board that hung isn't shipped, however the search for faults behaves.
@@ -191,8 +322,9 @@ pub proof fn no_pass_without_finishing(log: Board, lines: [List<u8>], search: Ma
   }
 }
 
-spec fn is_in(lines: [List<u8>], phrase: Phrase) -> Bool {
-  any line in lines { not matcher.unexcused_starts(phrase, line).is_empty() }
+spec fn is_in(lines: [List<u8>], search: Matcher, id: PhraseId) -> Bool {
+  id < search.phrases.size
+    and not rules.counted_starts(lines, search.tests, id, search.phrases[id]).is_empty()
 }
 
 fn Board.has_finding(self, phrases: [Phrase], severity: Severity) -> Bool {

@@ -34,6 +34,10 @@ pub spec fn marks_in(lines: [List<u8>], listed: Test) -> [Mark] {
 
 // Those that start before the byte `limit` of a line.
 pub spec fn marks_before(limit: Int, line: [u8], listed: Test) -> [Mark] {
+  claim every mark in result {
+    mark.end <= line.size and (mark.is_begin or line.contains(listed.end))
+  }
+
   if limit <= 0 { return [] }
   start = limit - 1
   marks_before(start, line, listed)
@@ -52,6 +56,10 @@ pub spec fn moved(marks: [Mark], offset: Int) -> [Mark] {
 
 // A begin whose next banner is an end makes a run.
 pub spec fn runs_among(marks: [Mark]) -> [Span] {
+  claim every run in result {
+    any mark in marks { not mark.is_begin and mark.end == run.end }
+  }
+
   if marks.size < 2 { return [] }
   (first, next) = (marks[marks.size - 2], marks[marks.size - 1])
   runs_among(marks[..marks.size - 1])

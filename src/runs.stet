@@ -28,6 +28,9 @@ pub type Pairing {
 }
   claim every _, begin in @open { @latest_begin is some(latest) and begin.start <= latest }
 
+// Any number of one test's banners.
+pub spec data History { marks: List<Mark> }
+
 pub spec fn Banner.mark(self) -> Mark { Mark { is_begin: @is_begin, start: @start, end: @end } }
 
 pub spec fn marks_of(banners: [Banner], id: TestId) -> [Mark] {
@@ -53,6 +56,26 @@ pub spec fn Pairing.has_begun_since(self, start: Int) -> Bool {
   @latest_begin is some(latest) and start <= latest
 }
 
+// Whatever banners came before, these are now added to them, and `ended` has the runs that they
+// end.
+pub spec fn Pairing.adds_banners(
+  self,
+  before: Pairing,
+  banners: [Banner],
+  offset: Int,
+  ended: [Run],
+) -> Bool {
+  every id: TestId {
+    every earlier: History {
+      if before.has_seen(id, earlier.marks) {
+        spec marks = earlier.marks + rules.moved(marks_of(banners, id), offset)
+        @has_seen(id, marks)
+          and rules.runs_among(marks) == rules.runs_among(earlier.marks) + spans_of(ended, id)
+      }
+    }
+  }
+}
+
 pub fn Pairing.new() -> Pairing {
   claim every id: TestId { result.has_seen(id, []) }
   claim every start: Int { not result.is_open_at(start) }
@@ -62,16 +85,7 @@ pub fn Pairing.new() -> Pairing {
 
 // Takes the banners of a line that starts at `offset`, and returns the runs that end in it.
 pub fn Pairing.add_line(edit self, banners: [Banner], offset: Int, line_number: Int) -> List<Run> {
-  claim every id: TestId {
-    every earlier: List<Mark> {
-      if (old self).has_seen(id, earlier) {
-        spec marks = earlier + rules.moved(marks_of(banners, id), offset)
-        @has_seen(id, marks)
-          and rules.runs_among(marks) == rules.runs_among(earlier) + spans_of(result, id)
-      }
-    }
-  }
-
+  claim @adds_banners(old self, banners, offset, result)
   claim every run in result {
     @has_begun_since(run.start) and (old self).may_begin_at(run.start, banners, offset)
   }
@@ -88,16 +102,7 @@ pub fn Pairing.add_line(edit self, banners: [Banner], offset: Int, line_number: 
 
   var ended = List<Run>()
   for at, banner in banners {
-    invariant every id: TestId {
-      every earlier: List<Mark> {
-        if (old self).has_seen(id, earlier) {
-          spec marks = earlier + rules.moved(marks_of(banners[..at], id), offset)
-          @has_seen(id, marks)
-            and rules.runs_among(marks) == rules.runs_among(earlier) + spans_of(ended, id)
-        }
-      }
-    }
-
+    invariant @adds_banners(old self, banners[..at], offset, ended)
     invariant every run in ended {
       @has_begun_since(run.start) and (old self).may_begin_at(run.start, banners, offset)
     }
@@ -112,8 +117,6 @@ pub fn Pairing.add_line(edit self, banners: [Banner], offset: Int, line_number: 
 
     invariant if are_in_order(banners) { are_ordered(ended) }
 
-    spec before = self
-    spec earlier_runs = ended
     placed = Banner { ..banner, start: offset + banner.start, end: offset + banner.end }
     if @add(placed, line_number) is some(run) { ended.push(run) }
     prove every id: TestId {
@@ -145,15 +148,15 @@ pub spec fn are_ordered(ended: [Run]) -> Bool {
 // Takes a banner that's been moved to its place in the log, and returns the run that it ends.
 fn Pairing.add(edit self, banner: Banner, line_number: Int) -> Run? {
   claim every id: TestId {
-    every earlier: List<Mark> {
-      if (old self).has_seen(id, earlier) {
+    every earlier: History {
+      if (old self).has_seen(id, earlier.marks) {
         if id == banner.test {
-          @has_seen(id, earlier + [banner.mark()])
-            and rules.runs_among(earlier + [banner.mark()])
-              == rules.runs_among(earlier)
+          @has_seen(id, earlier.marks + [banner.mark()])
+            and rules.runs_among(earlier.marks + [banner.mark()])
+              == rules.runs_among(earlier.marks)
                 + if result is some(run) { [Span { start: run.start, end: run.end }] } else { [] }
         } else {
-          @has_seen(id, earlier)
+          @has_seen(id, earlier.marks)
         }
       }
     }
@@ -229,4 +232,20 @@ pub spec fn is_split_at(done: Int, matches: [Match], offset: Int, ended: [Run]) 
   every at, each in matches {
     (at < done) == (ended.size > 0 and offset + each.end <= ended[ended.size - 1].end)
   }
+}
+
+pub proof fn adds_to_any_history(
+  before: Pairing,
+  after: Pairing,
+  banners: [Banner],
+  offset: Int,
+  ended: [Run],
+  id: TestId,
+  earlier: History,
+) {
+  require after.adds_banners(before, banners, offset, ended), before.has_seen(id, earlier.marks)
+
+  spec marks = earlier.marks + rules.moved(marks_of(banners, id), offset)
+  claim after.has_seen(id, marks)
+    and rules.runs_among(marks) == rules.runs_among(earlier.marks) + spans_of(ended, id)
 }
