@@ -93,9 +93,6 @@ pub fn Scan.new(window: Window) -> Scan {
   claim every search: Matcher { result.accounts_for_its_lines(search) }
 
   scan = Scan { ledger: Ledger(window), pairing: Pairing(), misses: Misses() }
-  prove every search: Matcher {
-    are_tracked(scan.ledger, scan.pairing, scan.misses, [], search)
-  }
 
   scan
 }
@@ -158,29 +155,18 @@ fn Scan.record(edit self, seen: Sightings, text: [u8], search: Matcher) {
   latest_begin = @pairing.latest_begin
   line = Line { text, number: @line_count, time: @elapsed, offset: @offset, latest_begin }
   proof if is_ready {
-    one_more_line(@lines, text)
     if not search.tests.is_empty() {
       banners_follow(old @pairing, @pairing, @lines, text, seen, ended, search)
       misses_follow(old @misses, @misses, @lines, text, seen, ended, search)
     }
 
-    prove are_new_runs(ended, @lines, text, search.tests)
     ledger.can_go_back_to_what_is_ahead(@ledger, @offset)
-    prove every start: Int {
-      if @pairing.is_open_at(start) {
-        @ledger.can_go_back_to(start) and line.has_begun_since(start)
-      }
-    }
-
-    prove @ledger.is_ready_for(line, seen.faults, ended)
   }
 
   @ledger.add_line(line, seen.faults, ended, search.tests)
   proof if is_ready {
     standing_follows(old @ledger.standing, @lines, line, seen, ended, search)
     counts_follow(old @ledger, @ledger, @lines, text, seen, search)
-    prove tracks_faults(@ledger, @lines + [text], search)
-    prove tracks_misses(@misses, @lines + [text], search)
   }
 }
 

@@ -190,20 +190,7 @@ fn Ledger.add_all(edit self, line: Line, faults: [Match]) {
     @follows(old self, line)
   }
 
-  for at, fault in faults {
-    invariant @tally.window == old @tally.window
-    invariant every phrase: PhraseId {
-      @seen(phrase) == (old self).seen(phrase) + faults[..at].count(each => each.phrase == phrase)
-    }
-
-    invariant @standing == old @standing + faults[..at].map(each => line.place(each))
-    invariant if (old self).follows(old self, line)
-        and faults.all(each => each.start <= each.end <= line.text.size) {
-      @follows(old self, line)
-    }
-
-    @add(line, fault)
-  }
+  for fault in faults { @add(line, fault) }
 }
 
 fn Ledger.add(edit self, line: Line, fault: Match) {
@@ -272,11 +259,6 @@ fn Ledger.excuse_all(edit self, phrases: [PhraseId], begin: Int) {
 
   for at, phrase in phrases {
     invariant @tally.window == old @tally.window
-    invariant every each: PhraseId { @seen(each) == (old self).seen(each) }
-    invariant @standing == (old @standing).filter(
-      fault => not (phrases[..at].has(fault.phrase) and fault.start >= begin)
-    )
-    invariant if (old self).can_go_back_to(begin) { @keeps_promises_of(old self) }
 
     @excuse(phrase, begin)
     proof one_more_phrase(old @standing, phrases, at, begin)
@@ -323,12 +305,6 @@ fn take_back(edit tally: Tally, edit batches: List<Batch>, phrase: PhraseId, beg
 
   var count: Size = 0
   while batches.last() is some(last) and last.start >= begin {
-    invariant tally.window == old tally.window and batches.is_prefix_of(old batches)
-    invariant count + held_from(batches, begin) == held_from(old batches, begin)
-    invariant every each: PhraseId {
-      tally.counted(each) == (old tally).counted(each) - if each == phrase { count } else { 0 }
-    }
-
     invariant every other: Int {
       held_from(batches, other) - held_from(batches, max(other, begin))
         == held_from(old batches, other) - held_from(old batches, max(other, begin))
@@ -340,6 +316,5 @@ fn take_back(edit tally: Tally, edit batches: List<Batch>, phrase: PhraseId, beg
   }
 
   prove every batch in batches { batch.start < begin }
-  prove every other: Int { held_from(batches, max(other, begin)) == 0 }
   count
 }

@@ -145,13 +145,10 @@ fn add_banner_roles(edit roles: Map<Text, List<Role>>, wanted: Catalog) {
   claim are_roles_for(roles, wanted.phrases, wanted.tests)
 
   for id, listed in wanted.tests {
-    invariant are_roles_for(roles, wanted.phrases, wanted.tests[..id])
-
     spec before = roles
     add_role(edit roles, listed.begin, :begin(id))
     add_role(edit roles, listed.end, :end(id))
     proof one_more_test(before, roles, wanted.phrases, wanted.tests[..id], listed)
-    prove wanted.tests[..id + 1] == wanted.tests[..id] + [listed]
   }
 }
 
@@ -235,10 +232,7 @@ fn Matcher.sort_by_role(self, hits: [Hit]) -> (List<Match>, List<Match>, List<Ba
 
   var faults = List<Match>(), contexts = List<Match>(), banners = List<Banner>()
   for at, hit in hits {
-    invariant @are_faults_of(hits[..at], faults)
     invariant @are_contexts_of(hits[..at], contexts)
-    invariant @are_banners_of(hits[..at], banners)
-    invariant excuses.are_ordered(faults) and runs.are_in_order(banners)
     invariant every fault in faults { at > 0 and fault.end <= hits[at - 1].end }
     invariant every banner in banners { at > 0 and banner.end <= hits[at - 1].end }
 
@@ -258,9 +252,7 @@ fn Matcher.sort_by_role(self, hits: [Hit]) -> (List<Match>, List<Match>, List<Ba
       }
     }
 
-    prove hits[..at + 1] == hits[..at] + [hit]
     proof one_more_hit_of_faults(self, hits[..at], hit, start, earlier_faults)
-    proof one_more_hit_of_contexts(self, hits[..at], hit, start, earlier_contexts)
     proof one_more_hit_of_banners(self, hits[..at], hit, start, earlier_banners)
   }
 

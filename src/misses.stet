@@ -85,9 +85,6 @@ pub fn Misses.add_line(edit self, matches: [Match], offset: Int, ended: [Run], t
 
     next = excuses.first_past(matches, done, run.end - offset)
     @add_matches(matches[done..next], offset)
-    prove matches[..next] == matches[..done] + matches[done..next]
-    prove @adds_matches(old self, matches[..next], offset)
-    prove if is_ordered { runs.is_split_at(next, matches, offset, ended[..at + 1]) }
     prove if is_ordered {
       every phrase: PhraseId {
         @has_match_from(phrase, run.start) == (old self).finds_in(run, phrase, matches, offset)
@@ -95,12 +92,10 @@ pub fn Misses.add_line(edit self, matches: [Match], offset: Int, ended: [Run], t
     }
 
     @check(run, tests[run.test].expects)
-    prove ended[..at + 1] == ended[..at] + [run]
     done = next
   }
 
   @add_matches(matches[done..], offset)
-  prove matches == matches[..done] + matches[done..]
 }
 
 fn Misses.add_matches(edit self, matches: [Match], offset: Int) {
@@ -145,8 +140,6 @@ pub fn Misses.lapses(self, tests: [Test]) -> List<Lapse> {
 
   var lapses = List<Lapse>()
   for id, listed in tests {
-    invariant lapses.is_empty() == @has_none_for(tests[..id])
-
     for at, phrase in listed.expects {
       invariant lapses.is_empty()
         == (@has_none_for(tests[..id])

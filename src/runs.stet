@@ -203,8 +203,6 @@ pub fn Pairing.lapses(self, tests: [Test]) -> List<Lapse> {
 
   var lapses = List<Lapse>()
   for id, listed in tests {
-    invariant lapses.is_empty() == every done in 0..id { not @has_broken(done) }
-
     if @broken_begins(id) is some(count) {
       lapses.push(Lapse { test_name: listed.name, missed: none, count })
     }

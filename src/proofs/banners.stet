@@ -37,8 +37,6 @@ proof fn one_more_test(
   claim are_roles_for(after, phrases, tests + [listed])
 
   prove every text, _ in after { are_roles_of(text, roles_at(before, text), phrases) }
-  prove every text, _ in after { are_banner_roles_of(text, roles_at(before, text), tests) }
-  prove every text, roles in after { are_roles_of(text, roles, phrases) }
   prove every text, roles in after { are_banner_roles_of(text, roles, tests + [listed]) }
 }
 
@@ -168,10 +166,6 @@ proof fn banners_follow_the_rule(search: Matcher, line: [u8], hits: [Hit], banne
       and banner_starts(banners, id, false) == occurrences(listed.end, line)
   }
 
-  prove every banner in banners {
-    banner_starts(banners, banner.test, banner.is_begin).has(banner.start)
-  }
-
   prove every banner in banners { is_real(banner.mark(), line, search.tests[banner.test]) }
   prove every id, listed in search.tests {
     runs.marks_of(banners, id) == rules.marks_before(line.size, line, listed)
@@ -189,8 +183,6 @@ proof fn one_test_follows_the_rule(banners: [Banner], id: TestId, line: [u8], li
 
   marks = runs.marks_of(banners, id)
   starts_are_kept(banners, id, true)
-  starts_are_kept(banners, id, false)
-  prove every mark in marks { is_real(mark, line, listed) }
   prove every j in 0..marks.size {
     every i in 0..j { marks[i].end <= marks[j].end }
   }
@@ -228,10 +220,7 @@ proof fn only_one_order(marks: [Mark], limit: Int, line: [u8], listed: Test) {
   prove every mark in marks { mark_starts(marks, mark.is_begin).has(mark.start) }
   prove every mark in marks { 0 <= mark.start < limit }
 
-  if limit == 0 {
-    prove marks.size == 0 or marks[0].start < 0
-    return
-  }
+  if limit == 0 { return }
 
   start = limit - 1
   is_begin = appears_at(line, listed.begin, start)
@@ -263,8 +252,5 @@ proof fn only_one_order(marks: [Mark], limit: Int, line: [u8], listed: Test) {
   last = marks[marks.size - 1]
   rest = marks[..marks.size - 1]
   neither_holds_the_other(newest, last, line, listed)
-  prove marks == rest + [newest]
-  prove mark_starts(marks, is_begin) == mark_starts(rest, is_begin) + [start]
-  prove mark_starts(marks, not is_begin) == mark_starts(rest, not is_begin)
   only_one_order(rest, start, line, listed)
 }

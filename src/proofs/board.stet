@@ -73,29 +73,6 @@ spec fn are_new_runs(ended: [Run], lines: [List<u8>], line: [u8], tests: [Test])
     }
 }
 
-proof fn one_more_line(lines: [List<u8>], line: [u8]) {
-  claim rules.size_of(lines + [line]) == rules.size_of(lines) + line.size + 1
-  claim every phrase: Phrase {
-    rules.match_starts(lines + [line], phrase)
-      == rules.match_starts(lines, phrase)
-        + rules.shifted(matcher.occurrences(phrase.text, line), rules.size_of(lines))
-  }
-
-  claim every phrase: Phrase {
-    rules.fault_starts(lines + [line], phrase)
-      == rules.fault_starts(lines, phrase)
-        + rules.shifted(matcher.unexcused_starts(phrase, line), rules.size_of(lines))
-  }
-
-  claim every listed: Test {
-    rules.marks_in(lines + [line], listed)
-      == rules.marks_in(lines, listed)
-        + rules.moved(rules.marks_before(line.size, line, listed), rules.size_of(lines))
-  }
-
-  prove (lines + [line])[..lines.size] == lines
-}
-
 proof fn nothing_seen_changes_nothing(
   book: Ledger,
   pairing: Pairing,
@@ -109,7 +86,6 @@ proof fn nothing_seen_changes_nothing(
   require seen.matches.is_empty(), seen.faults.is_empty(), seen.banners.is_empty()
   claim are_tracked(book, pairing, missed, lines + [line], search)
 
-  one_more_line(lines, line)
   prove every listed in search.tests {
     rules.marks_in(lines + [line], listed) == rules.marks_in(lines, listed)
   }
@@ -118,7 +94,6 @@ proof fn nothing_seen_changes_nothing(
     rules.match_starts(lines + [line], phrase) == rules.match_starts(lines, phrase)
   }
 
-  prove are_new_runs([], lines, line, search.tests)
   prove every id, phrase in search.phrases {
     rules.counted_starts(lines + [line], search.tests, id, phrase)
       == rules.counted_starts(lines, search.tests, id, phrase)
@@ -127,10 +102,7 @@ proof fn nothing_seen_changes_nothing(
     counted_starts_grow(lines, line, [], search.tests, id, phrase)
   }
 
-  counts_follow(book, book, lines, line, seen, search)
   prove tracks_faults(book, lines + [line], search)
-  prove tracks_banners(pairing, lines + [line], search.tests)
-  prove tracks_misses(missed, lines + [line], search)
 }
 
 proof fn banners_follow(
@@ -149,7 +121,6 @@ proof fn banners_follow(
       and rules.runs_in(lines + [line], listed)
         == rules.runs_in(lines, listed) + runs.spans_of(ended, id)
   } by {
-    one_more_line(lines, line)
     runs.adds_to_any_history(
       before,
       after,
@@ -180,11 +151,6 @@ proof fn counts_follow(
 
   prove every id in 0..search.phrases.size {
     seen.faults.count(fault => fault.phrase == id) == matcher.starts_of(seen.faults, id).size
-  }
-
-  prove every phrase in search.phrases {
-    count_in(lines + [line], phrase)
-      == count_in(lines, phrase) + matcher.unexcused_starts(phrase, line).size
   }
 }
 
@@ -236,7 +202,6 @@ proof fn counted_starts_grow(
 
   added = rules.shifted(matcher.unexcused_starts(phrase, line), rules.size_of(lines))
   all = rules.fault_starts(lines, phrase) + added
-  prove rules.fault_starts(lines + [line], phrase) == all by { one_more_line(lines, line) }
   prove every listed in tests {
     every run in rules.runs_in(lines, listed) { run.end < rules.size_of(lines) }
   } by {
@@ -326,7 +291,6 @@ proof fn standing_follows(
   )
 
   added = seen.faults.map(fault => line.place(fault))
-  prove are_whole(standing + added, search.phrases)
   prove every id, phrase in search.phrases {
     starts_of(ledger.left_by(ended, search.tests, standing + added), id)
       == rules.counted_starts(lines + [line.text], search.tests, id, phrase)
@@ -416,9 +380,6 @@ proof fn a_match_is_old_or_new(
       })
 
   added = rules.shifted(matcher.starts_of(matches, id), rules.size_of(lines))
-  prove rules.match_starts(lines + [line], phrase) == rules.match_starts(lines, phrase) + added by {
-    one_more_line(lines, line)
-  }
 
   prove every each in matches {
     each.phrase != id or added.has(rules.size_of(lines) + each.start)
@@ -487,13 +448,6 @@ proof fn a_miss_is_old_or_new(
     == any run in ended {
       run.test == test_id and not before.finds_in(run, id, matches, rules.size_of(lines))
     }
-
-  prove rules.has_miss(lines, listed, phrase)
-    == any span in rules.runs_in(lines, listed) { not holds_a_match(span, lines, phrase) }
-  prove rules.has_miss(lines + [line], listed, phrase)
-    == any span in rules.runs_in(lines + [line], listed) {
-      not holds_a_match(span, lines + [line], phrase)
-    }
 }
 
 spec fn holds_a_match(span: rules.Span, lines: [List<u8>], phrase: Phrase) -> Bool {
@@ -519,12 +473,9 @@ proof fn the_end_follows(
 
   prove every id, listed in search.tests {
     pairing.has_broken(id) == rules.has_broken_begin(rules.marks_in(lines, listed))
-  } by {
-    runs.broken_means_broken(pairing, id, rules.marks_in(lines, listed))
   }
 
   prove tracks_misses(missed, lines, search)
-  prove tracks_faults(book, lines, search)
   prove every id: PhraseId {
     book.standing.count(fault => fault.phrase == id) == starts_of(book.standing, id).size
   }

@@ -79,22 +79,6 @@ proof fn one_more_hit_of_faults(
   }
 }
 
-proof fn one_more_hit_of_contexts(
-  search: Matcher,
-  hits: [Hit],
-  hit: Hit,
-  start: Int,
-  contexts: [Match],
-) {
-  require Int.min_value() <= start,
-    search.starts_at(hit, start),
-    search.are_contexts_of(hits, contexts)
-  claim search.are_contexts_of(
-    hits + [hit],
-    contexts + contexts_for(search.roles[hit.needle], start, hit.end),
-  )
-}
-
 proof fn sightings_follow_the_rules(
   search: Matcher,
   line: [u8],
@@ -113,7 +97,6 @@ proof fn sightings_follow_the_rules(
   excuses_follow_the_rule(search, line, hits, matches, contexts)
   matches_are_in_the_line(search, line, hits, matches)
   banners_follow_the_rule(search, line, hits, banners)
-  prove excuses.are_ordered(faults)
 }
 
 proof fn matches_are_in_the_line(search: Matcher, line: [u8], hits: [Hit], matches: [Match]) {
@@ -123,10 +106,6 @@ proof fn matches_are_in_the_line(search: Matcher, line: [u8], hits: [Hit], match
   }
 
   claim every each in matches { 0 <= each.start <= each.end <= line.size }
-
-  prove every id, phrase in search.phrases {
-    starts_of(matches, id) == occurrences(phrase.text, line)
-  }
 
   prove every each in matches { starts_of(matches, each.phrase).has(each.start) }
 }

@@ -15,6 +15,5 @@ proof fn first_piece_is_cleaned(piece: [u8], rest: [u8]) {
 
   spec start = without_nuls(piece)
   spec whole = start + without_nuls(rest)
-  prove without_nuls(piece + rest) == whole
   if not is_color_code(start) { plain_start_stays(whole, start.size) }
 }
