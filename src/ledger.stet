@@ -32,31 +32,16 @@ pub type Ledger {
 }
   claim every _, batches in @batches { are_sorted(batches) }
 
-spec fn are_sorted(batches: [Batch]) -> Bool {
-  every j in 0..batches.size {
-    every i in 0..j { batches[i].start <= batches[j].start }
-  }
-}
-
 // How many of a phrase's faults are in findings or were excused.
 pub spec fn Ledger.seen(self, phrase: PhraseId) -> Int {
   @tally.counted(phrase) + (@excused.get(phrase) else 0)
 }
 
+// The findings count just the faults that are standing.
 pub spec fn Ledger.is_balanced(self) -> Bool {
   every phrase: PhraseId {
     @tally.counted(phrase) == @standing.count(fault => fault.phrase == phrase)
   }
-}
-
-spec fn Ledger.batches_of(self, phrase: PhraseId) -> [Batch] { @batches.get(phrase) else [] }
-
-spec fn held_from(batches: [Batch], begin: Int) -> Int {
-  batches.sum(batch => if batch.start >= begin { batch.count } else { 0 })
-}
-
-spec fn standing_from(standing: [Fault], phrase: PhraseId, begin: Int) -> Int {
-  standing.count(fault => fault.phrase == phrase and fault.start >= begin)
 }
 
 // The batches from this position on hold just the faults from it on, so a run may begin there.
@@ -96,6 +81,7 @@ pub spec fn left_by(ended: [Run], tests: [Test], faults: [Fault]) -> [Fault] {
   faults.filter(fault => not is_in_a_run(fault, ended, tests))
 }
 
+// The line comes after all that's been counted, and each of its runs can be taken back.
 pub spec fn Ledger.is_ready_for(self, line: Line, faults: [Match], ended: [Run]) -> Bool {
   @is_balanced()
     and @ends_before(line.offset)
@@ -263,16 +249,6 @@ fn Ledger.excuse_all(edit self, phrases: [PhraseId], begin: Int) {
     @excuse(phrase, begin)
     proof one_more_phrase(old @standing, phrases, at, begin)
   }
-}
-
-spec fn Ledger.keeps_promises_of(self, earlier: Ledger) -> Bool {
-  (if earlier.is_balanced() { @is_balanced() })
-    and (every limit: Int {
-      if earlier.ends_before(limit) { @ends_before(limit) }
-    })
-    and every begin: Int {
-      if earlier.can_go_back_to(begin) { @can_go_back_to(begin) }
-    }
 }
 
 // Takes back the phrase's faults that start at a begin or after it.

@@ -1,6 +1,32 @@
 // Why taking back a phrase's latest faults leaves just those that no run holds.
 part of ledger
 
+spec fn are_sorted(batches: [Batch]) -> Bool {
+  every j in 0..batches.size {
+    every i in 0..j { batches[i].start <= batches[j].start }
+  }
+}
+
+spec fn Ledger.batches_of(self, phrase: PhraseId) -> [Batch] { @batches.get(phrase) else [] }
+
+spec fn held_from(batches: [Batch], begin: Int) -> Int {
+  batches.sum(batch => if batch.start >= begin { batch.count } else { 0 })
+}
+
+spec fn standing_from(standing: [Fault], phrase: PhraseId, begin: Int) -> Int {
+  standing.count(fault => fault.phrase == phrase and fault.start >= begin)
+}
+
+spec fn Ledger.keeps_promises_of(self, earlier: Ledger) -> Bool {
+  (if earlier.is_balanced() { @is_balanced() })
+    and (every limit: Int {
+      if earlier.ends_before(limit) { @ends_before(limit) }
+    })
+    and every begin: Int {
+      if earlier.can_go_back_to(begin) { @can_go_back_to(begin) }
+    }
+}
+
 spec fn without(faults: [Fault], phrase: PhraseId, begin: Int) -> [Fault] {
   faults.filter(fault => not (fault.phrase == phrase and fault.start >= begin))
 }
