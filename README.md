@@ -1,8 +1,8 @@
 # Burn-in console triage
 
 `triage` reads each board's burn-in console log once, and looks for every phrase in a catalog of
-faults. It ignores the matches that a benign context excuses, collapses repeats into findings, and
-gives each board a verdict with up to five lines of evidence.
+faults. It ignores the matches that a benign context or a deliberate test excuses, collapses repeats
+into findings, and gives each board a verdict with up to five lines of evidence.
 
 ## Running it
 Build it with `stet release -o out/triage`. Then give it a catalog, and one log for each board:
@@ -28,7 +28,8 @@ Build it with `stet release -o out/triage`. Then give it a catalog, and one log 
 
 Every finding is listed, with its severity, start, count, first line and phrase. The evidence lines
 begin with `>`. A board **fails** if it has a critical finding, is on **watch** if it has a warning,
-its log is blank or its burn-in didn't finish, and otherwise **passes**.
+its log is blank, a test didn't end or missed a fault, or its burn-in didn't finish, and otherwise
+**passes**.
 
 `--window` sets how long after a finding's first match its repeats collapse into it, such as `30s`
 or `1h`. The default is `5m`.
@@ -61,6 +62,36 @@ One `finish:` line may give a text that a whole burn-in prints. It's read and ma
 is, but makes no finding. A board whose log lacks it gets the note `burn-in didn't finish`, and
 can't pass. Without that line, a board that hangs passes, since it prints no fault.
 
+## Deliberate tests
+    test: ECC injection
+      begin: EINJ start
+      end: EINJ done
+    critical: ECC error
+      expect: ECC injection
+    warning: Link is Down
+      during: ECC injection
+
+The two entries after a `test:` are its banners, `begin:` and then `end:`, and neither may contain
+the other. `during:` and `expect:` go wherever `benign:` may, and name a test from anywhere in the
+catalog. A phrase may name several tests, once each. All five texts are read as a phrase's is.
+
+Banners are matched as phrases are, but make no finding. A begin whose test's next banner is an end
+makes a **run**, from the begin's first character to the end's last, on one line or many. Any other
+begin is **broken** and excuses nothing, and any other end does nothing. Tests are independent: they
+may share banners, and their runs may nest or overlap.
+
+A match is ignored if it lies wholly inside a run of a test that its phrase names. `expect:` also
+says that each run has to hold a whole match of the phrase, even if something else excuses it too.
+A run without one is a **miss**. The report has a note for each of these, in this order:
+
+      note: ECC injection didn't end, 2x from line 5
+      note: ECC injection didn't cause ECC error, 1x from line 9
+      note: tests excused 3x Link is Down
+
+The first two count broken begins and misses, and give the line of the first such begin. Either
+keeps the board from passing. The third counts the matches that a run excuses and no `benign:` line
+does, and changes no verdict. A test that never begins gets no note, so its board can still pass.
+
 ## The logs
 Logs have to be plain text. The common kinds of compressed and wide text are refused, but any other
 file is searched as it is, and would pass if the catalog has no `finish:` line.
@@ -81,17 +112,21 @@ the times that are shown, but never a verdict or a phrase's total.
 Proved:
 - Each line loses its NULs and color codes, and nothing else, before it's searched or tested for
   being blank. Wherever those are put in a line with no ESC of its own, just that line is left.
-- A fault match is ignored exactly when it lies wholly inside a match of one of its own contexts.
+- A fault match is ignored exactly when it lies wholly inside a match of one of its own `benign:`
+  contexts, or inside a run of one of its own tests. A broken begin makes no run, and a test whose
+  end is never printed excuses nothing.
 - For each board and phrase, the counts on the findings add up to the matches in the whole log that
-  aren't ignored, whatever bytes the log holds and however long its lines are.
+  aren't ignored, whatever bytes the log holds and however long its lines are. With the count that
+  tests excused, they add up to what they would if the catalog had no tests.
 - A board's findings for one phrase start at least a window apart, in whatever order the times come.
 - A board fails exactly when it has a critical finding, which is when its log has a critical match
-  that isn't ignored. It passes exactly when its log isn't blank, all its findings are `info`, and
-  one of its lines holds the finish text, if the catalog has one.
+  that isn't ignored. It passes exactly when its log isn't blank, all its findings are `info`, no
+  begin is broken, no run is a miss, and one of its lines holds the finish text, if the catalog has
+  one.
 - A log gets no verdict if a read of it fails, or if it's recognized as compressed, UTF-16 or
   UTF-32. Each log that's named is in the report once, whatever happened to the others.
-- Every log is judged by the window and the catalog file in the options, and by all the phrases and
-  the finish text that were read from that file.
+- Every log is judged by the window and the catalog file in the options, and by all the phrases,
+  the tests and the finish text that were read from that file.
 - A board is headed by its own verdict. Its table has one row for each finding, with that finding's
   severity, count and phrase. If it has findings, they give it one to five lines of evidence, and
   the first is from a finding of its worst severity.
@@ -99,8 +134,9 @@ Proved:
 - Once the report is written, the exit code is 2 if a log is unread, or else 1 if a board fails, or
   else 0. If writing it returns an error, the code is 3.
 - A catalog that's accepted has at least one phrase, and none twice. None is switched off by a
-  context, a NUL or a color code: a line that has just the phrase counts as a fault. Its finish text
-  isn't empty, and neither that nor a context holds anything that's dropped from logs.
+  `benign:` context, a NUL or a color code: a line that has just the phrase counts as a fault unless
+  a run holds it. Its finish text isn't empty, and neither that nor a `benign:` context holds
+  anything that's dropped from logs.
 
 Where the proofs stop:
 - What they say of a log's matches supposes that the multi_search library, as the tool sets it up
@@ -111,15 +147,17 @@ Where the proofs stop:
 - They cover a table's rows. Lining those up in columns is only tested.
 - They don't say that a good log or catalog is accepted, or that the tool never panics.
 
-Also only tested: that the catalog, including its `finish:` line, and the options are read as
-written, refusing a comment after a text or a misplaced line, reading the timestamps and giving each
-match its time, which finding a repeat joins, the times and line numbers that are printed,
-recognizing a log that isn't plain text, which other evidence is shown, how it's quoted, and the
-report's order, notes and totals. The collapsing and the whole tool are compared with plain models
-on generated input, and the whole report is compared with and without NULs and color codes.
-test/racks.py checks the spec's four rules on the printed report, for 200 boards and 800 phrases,
-and for storms of faults and of noise.
+Also only tested: that the catalog, including its tests and its `finish:` line, and the options are
+read as written, refusing a comment after a text, a misplaced line or a mistake in a test, reading
+the timestamps and giving each match its time, which finding a repeat joins, that an excused match
+leaves no trace in the findings' times or evidence, how many broken begins and misses there are, the
+times and line numbers that are printed, recognizing a log that isn't plain text, which other
+evidence is shown, how it's quoted, and the report's order, notes and totals. The collapsing, the
+rules for tests and the whole tool are compared with plain models on generated input, and the whole
+report is compared with and without NULs and color codes. test/racks.py checks the spec's four rules
+on the printed report, for 200 boards and 800 phrases, and for storms of faults, noise and runs.
 
 On four cores, 500 logs of 86,400 lines (2.8 GB) took about 3 seconds and 21 MB of memory. Memory
-grows with the number of findings and with the longest line. Logs with color codes and a NUL in
-every line take about 40% longer.
+grows with the number of findings and with the longest line. Once a test has begun, it also grows by
+a few dozen bytes for each fault that follows another begin or a jump of the clock. Logs with color
+codes and a NUL in every line take about 40% longer.
