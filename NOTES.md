@@ -1,7 +1,10 @@
 # Notes
 
 ## Open questions
-None.
+- When the clock jumps back, a match can be a window or more from the one before it, and yet less
+  than a window from the start of an earlier finding. With a window of 5m, that's the last of 08:00,
+  09:00 and 08:01. The ticket on storms has it start a new finding, but rule 2, from SPEC.md, forbids
+  that. Rule 2 is kept, so the match joins the earlier finding. Should rule 2 give way instead?
 
 ## Rules that must always hold
 1. A fault match is ignored exactly when it lies wholly inside a match of one of its own benign
@@ -18,6 +21,9 @@ None.
 8. A broken begin excuses nothing, and its board never passes.
 9. For each board and phrase, the findings' counts plus the count that tests excused equal what the
    findings would count if the catalog had no tests.
+10. A fault that never pauses for a whole window is one finding, however long it goes on.
+11. An ignored match never keeps a storm going, and never changes a finding's times.
+12. How repeats collapse never changes a board's verdict.
 
 ## Other rules
 - A board is named by its log's path as it was given. A path that's given twice is read once, but
@@ -25,8 +31,11 @@ None.
 - A line ends at LF or CR LF, and not at a lone CR. Lines are split before NULs and color codes are
   dropped, so in CR NUL LF the CR is part of the line.
 - Every position where a phrase occurs is a match, even inside a word or overlapping another match.
-- A match joins the earliest finding of its phrase that starts less than a window before or after
-  it. Repeats don't extend the window, and a match exactly a window later starts a new finding.
+- A match joins the finding of its phrase's previous match if it's less than a window before or
+  after that match. Failing that, it joins the finding with the earliest start that's less than a
+  window before or after it, and the storm goes on in that one. Any other match starts a finding.
+- A row's `(until …)` is the latest time among its matches, which needn't be its last match's. So a
+  storm whose clock only runs backward has none, and two rows' times may overlap after a jump.
 - The report lists unread logs, and then the boards that fail, are on watch and pass, each in the
   order given. A board's findings go by severity, and then by their place in the log.
 - The evidence is each phrase's first match, worst first, with up to 100 bytes on each side.
