@@ -36,9 +36,11 @@ test "a line without a timestamp takes the one before it, or else the first" {
     2027-01-06 08:04:59 hot hot
     2027-01-06 08:06:00 fans up
     hot
+    2027-01-06 08:11:00 fans up
+    hot
     """
 
-  expect outline(log) == [(1, 0s, 3), (5, 6m, 1)]
+  expect outline(log) == [(1, 0s, 4), (7, 11m, 1)]
   expect scanned(log).first_stamp == Moment.from_seconds(1_799_222_400)
 }
 

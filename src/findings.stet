@@ -1,4 +1,4 @@
-// Collapses the repeats of a fault within a window into one finding.
+// Collapses a fault's repeats into one finding, until it pauses for a whole window.
 import ./catalog { PhraseId }
 
 pub type Window = Duration where it > 0s, "has to be longer than zero"
@@ -19,8 +19,19 @@ pub data Finding {
 // starts in each. That makes a finding quick to look up, in whatever order the times come.
 data Key { phrase: PhraseId, slot: Int }
 
-// One board's findings so far.
-pub type Tally { pub readonly window: Window, by_key: Map<Key, Finding>, next_ordinal: Int = 0 }
+// A match's time, and the slot of the finding that it joined.
+data Repeat { at: Duration, slot: Int }
+
+// The slot of the finding that a match joined, and what the match replaced.
+pub type Receipt { pub readonly slot: Int, previous: Repeat? }
+
+// One board's findings so far. `previous` has each phrase's last match in the log's order.
+pub type Tally {
+  pub readonly window: Window,
+  by_key: Map<Key, Finding>,
+  previous: Map<PhraseId, Repeat> = Map(),
+  next_ordinal: Int = 0,
+}
   claim every key, finding in @by_key {
     finding.count >= 1
       and key.phrase == finding.phrase
@@ -59,23 +70,24 @@ pub fn Tally.new(window: Window) -> Tally {
   Tally { window, by_key: Map() }
 }
 
-// Counts a match in the earliest finding of its phrase that starts less than a window from it, or
-// else starts a finding with it. Only then is `quote` called. Returns that finding's slot.
+// Counts a match in the finding that it joins, or else starts a finding with it. Only then is
+// `quote` called.
 pub fn Tally.add(
   edit self,
   phrase: PhraseId,
   at: Duration,
   line_number: Int,
   quote: fn() -> Text,
-) -> ignorable Int {
+) -> ignorable Receipt {
   claim @window == old @window
   claim every each: PhraseId {
     @counted(each) == (old self).counted(each) + if each == phrase { 1 } else { 0 }
   }
 
-  if @key_near(phrase, at) is some(key) {
+  previous = @previous.get(phrase)
+  receipt = if @key_to_join(phrase, at, previous) is some(key) {
     @by_key[key].count += 1
-    key.slot
+    Receipt { slot: key.slot, previous }
   } else {
     key = Key { phrase, slot: slot_of(at, @window) }
     @by_key[key] = Finding {
@@ -88,25 +100,42 @@ pub fn Tally.add(
     }
 
     @next_ordinal += 1
-    key.slot
+    Receipt { slot: key.slot, previous }
   }
+
+  @previous[phrase] = Repeat { at, slot: receipt.slot }
+  receipt
 }
 
-// Takes some matches out of the finding in a slot. If they're the phrase's latest, that leaves its
-// findings as if they had never been added.
-pub fn Tally.take_back(edit self, phrase: PhraseId, slot: Int, count: Int) {
+// Takes back a phrase's last few matches, which all joined one finding, as if they had never been
+// added. The receipt is that of the first of them.
+pub fn Tally.take_back(edit self, phrase: PhraseId, receipt: Receipt, count: Int) {
   claim @window == old @window
   claim every each: PhraseId {
     @counted(each) == (old self).counted(each) - if each == phrase { count } else { 0 }
   }
 
-  key = Key { phrase, slot }
+  key = Key { phrase, slot: receipt.slot }
   left = @by_key[key].count - count
   if left < 0 {
     panic("a finding can only give back the matches that joined it")
   }
 
   if left == 0 { @by_key.swap_remove(key) } else { @by_key[key].count = left }
+  if receipt.previous is some(previous) {
+    @previous[phrase] = previous
+  } else {
+    @previous.swap_remove(phrase)
+  }
+}
+
+fn Tally.key_to_join(self, phrase: PhraseId, at: Duration, previous: Repeat?) -> Key? {
+  if previous is some(repeat) and (at - repeat.at).abs() < @window {
+    return Key { phrase, slot: repeat.slot }
+  }
+
+  // This only finds one if the clock has gone back, when a new finding would start too close to it.
+  @key_near(phrase, at)
 }
 
 // Looks up the earliest finding of the phrase that starts less than a window from `at`.

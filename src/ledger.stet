@@ -7,7 +7,7 @@
 import ./catalog { PhraseId, Test }
 import ./evidence
 import ./excuses { Match }
-import ./findings { Tally, Window }
+import ./findings { Receipt, Tally, Window }
 import ./runs { Run }
 
 part proofs/ledger
@@ -16,9 +16,10 @@ part proofs/ledger
 // of any test up to the line's end.
 pub data Line { text: [u8], number: Int, time: Duration, offset: Int, latest_begin: Int? }
 
-// Some of a phrase's faults that came in a row and joined the finding in one slot. No begin parts
-// them, so a run holds all of them or none, and a storm needs no more memory than its findings do.
-data Batch { start: Int, slot: Int, count: Size }
+// Some of a phrase's faults that came in a row and joined one finding. No begin parts them, so a
+// run holds all of them or none, and a storm needs no more memory than its findings do. The start
+// and the receipt are those of the first.
+data Batch { start: Int, receipt: Receipt, count: Size }
 
 // A fault's place in the log.
 pub spec data Fault { phrase: PhraseId, start: Int, end: Int }
@@ -197,7 +198,7 @@ fn Ledger.add(edit self, line: Line, fault: Match) {
   }
 
   @standing = proof_only(@standing + [line.place(fault)])
-  slot = @tally.add(
+  receipt = @tally.add(
     fault.phrase,
     line.time,
     line.number,
@@ -209,12 +210,12 @@ fn Ledger.add(edit self, line: Line, fault: Match) {
   add_to_batch(
     edit @batches.get_or_insert(fault.phrase, []),
     line.offset + fault.start,
-    slot,
+    receipt,
     latest_begin,
   )
 }
 
-fn add_to_batch(edit batches: List<Batch>, start: Int, slot: Int, latest_begin: Int) {
+fn add_to_batch(edit batches: List<Batch>, start: Int, receipt: Receipt, latest_begin: Int) {
   require batches.is_empty() or batches[batches.size - 1].start <= start
   claim if are_sorted(old batches) { are_sorted(batches) }
   claim every limit: Int {
@@ -229,10 +230,12 @@ fn add_to_batch(edit batches: List<Batch>, start: Int, slot: Int, latest_begin: 
     }
   }
 
-  if edit batches.last() is some(last) and last.slot == slot and last.start >= latest_begin {
+  if edit batches.last() is some(last)
+      and last.receipt.slot == receipt.slot
+      and last.start >= latest_begin {
     last.count += 1
   } else {
-    batches.push(Batch { start, slot, count: 1 })
+    batches.push(Batch { start, receipt, count: 1 })
   }
 }
 
@@ -286,7 +289,7 @@ fn take_back(edit tally: Tally, edit batches: List<Batch>, phrase: PhraseId, beg
         == held_from(old batches, other) - held_from(old batches, max(other, begin))
     }
 
-    tally.take_back(phrase, last.slot, last.count)
+    tally.take_back(phrase, last.receipt, last.count)
     count += last.count
     _ = batches.pop()
   }

@@ -16,7 +16,7 @@ const bad_log = """
   2027-01-06 08:01:00 injected ECC error
   2027-01-06 08:02:00 ECC error on DIMM A1
   2027-01-06 08:03:00 ECC error on DIMM A2
-  2027-01-06 08:07:00.5 ECC error on DIMM A3
+  2027-01-06 08:08:00.5 ECC error on DIMM A3
   """
 
 fn with_tool(scene: fn()) {
@@ -38,7 +38,7 @@ test "reports each board with its findings, worst first" with scenarios {
   stdout = """
     FAIL bad
       critical  2027-01-06T08:02:00Z    2x  line 3  ECC error
-      critical  2027-01-06T08:07:00.5Z  1x  line 5  ECC error
+      critical  2027-01-06T08:08:00.5Z  1x  line 5  ECC error
       warning   2027-01-06T08:00:00Z    1x  line 1  link down
       > 3: 2027-01-06 08:02:00 ECC error on DIMM A1
       > 1: 2027-01-06 08:00:00 link down
@@ -87,7 +87,7 @@ test "--window sets how long repeats collapse" with scenarios {
 
 test "the window is five minutes by default" with scenarios {
   with_tool(() => {
-    times = ["08:00:00", "08:04:59.999999", "08:05:00"]
+    times = ["08:00:00", "08:04:59.999999", "08:09:59.999999"]
     write_file("odd", times.map(at => "2027-01-06 {at} reboot\n").join(""))
     stdout = run_command("-c faults odd").stdout
     expect stdout.contains("2x  line 1") and stdout.contains("1x  line 3")
@@ -476,8 +476,7 @@ test "runs may overlap or nest, and what they leave collapses as usual" with sce
       note: Power cycle didn't end, 1x from line 1
       note: Loopback didn't end, 1x from line 6
       note: tests excused 1x Link is Down
-      warning  2027-01-06T08:00:10Z  2x  line 2  Link is Down
-      warning  2027-01-06T08:01:10Z  1x  line 9  Link is Down
+      warning  2027-01-06T08:00:10Z  3x  line 2  Link is Down
       info     2027-01-06T08:01:10Z  1x  line 8  Fan slow
       > 2: [2027-01-06 08:00:10] eth0: Link is Down
       > 8: [2027-01-06 08:01:10] Fan slow
@@ -629,6 +628,44 @@ test "a benign match meets expect:, and the notes come in order" with scenarios 
     """
 
   check_report(source, [("benign.log", benign_log), ("all.log", all_log)], CommandResult { stdout })
+}
+
+test "an ignored match doesn't keep a storm going" with scenarios {
+  source = """
+    test: ECC injection
+      begin: EINJ start
+      end: EINJ done
+    warning: Corrected ECC error
+      benign: simulated Corrected ECC error
+      during: ECC injection
+
+    """
+
+  a_log = """
+    [2027-01-06 02:00:00] Corrected ECC error
+    [2027-01-06 02:04:00] simulated Corrected ECC error
+    [2027-01-06 02:08:00] Corrected ECC error
+    [2027-01-06 02:09:00] EINJ start
+    [2027-01-06 02:11:00] Corrected ECC error
+    [2027-01-06 02:14:00] Corrected ECC error
+    [2027-01-06 02:15:00] EINJ done
+    [2027-01-06 02:16:00] Corrected ECC error
+
+    """
+
+  stdout = """
+    WATCH a.log
+      note: tests excused 2x Corrected ECC error
+      warning  2027-01-06T02:00:00Z  1x  line 1  Corrected ECC error
+      warning  2027-01-06T02:08:00Z  1x  line 3  Corrected ECC error
+      warning  2027-01-06T02:16:00Z  1x  line 8  Corrected ECC error
+      > 1: [2027-01-06 02:00:00] Corrected ECC error
+
+    1 board: 0 fail, 1 watch, 0 pass
+
+    """
+
+  check_report(source, [("a.log", a_log)], CommandResult { stdout })
 }
 
 test "a mistake in a test, or in naming one, is refused with its line" with scenarios {
@@ -977,6 +1014,7 @@ fn log_of(lines: [Line]) -> List<u8> {
 
 fn model_findings(lines: [Line], fault: Piece, window: Int) -> List<ModelFinding> {
   var found = List<ModelFinding>(), now = lines.filter_map(line => line.second).first() else 0
+  var previous: (Int, Int)? = none  // The previous match's second, and its place in `found`.
   for index, line in lines {
     now = line.second else now
     pieces = line.pieces.filter(piece => piece is not :nul | :color)
@@ -985,13 +1023,17 @@ fn model_findings(lines: [Line], fault: Piece, window: Int) -> List<ModelFinding
       if piece != fault or is_excused { continue }
 
       near = found.filter(other => (other.second - now).abs() < window)
-      if near.min_by(other => other.second) is some(earliest) {
-        for edit other in found {
-          if other == earliest { other.count += 1 }
-        }
+      place = if previous is some((second, joined)) and (second - now).abs() < window {
+        joined
+      } else if near.min_by(other => other.second) is some(earliest) {
+        found.find(earliest) else panic("it came from there")
       } else {
-        found.push(ModelFinding { second: now, line_number: index + 1, count: 1 })
+        found.push(ModelFinding { second: now, line_number: index + 1, count: 0 })
+        found.size - 1
       }
+
+      found[place].count += 1
+      previous = (now, place)
     }
   }
 
