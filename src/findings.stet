@@ -4,11 +4,13 @@ import ./catalog { PhraseId }
 pub type Window = Duration where it > 0s, "has to be longer than zero"
 
 // The time and the line are those of its first match. `start` counts from the log's first
-// timestamp, and is negative if the clock went back further than that. `ordinal` is larger for a
-// finding that begins later in the log.
+// timestamp, and is negative if the clock went back further than that. `until` is the latest time
+// among its matches, if that's a window or more after its start. `ordinal` is larger for a finding
+// that begins later in the log.
 pub data Finding {
   phrase: PhraseId,
   start: Duration,
+  until: Duration? = none,
   line_number: Int,
   quote: Text,
   count: Int,
@@ -23,7 +25,7 @@ data Key { phrase: PhraseId, slot: Int }
 data Repeat { at: Duration, slot: Int }
 
 // The slot of the finding that a match joined, and what the match replaced.
-pub type Receipt { pub readonly slot: Int, previous: Repeat? }
+pub type Receipt { pub readonly slot: Int, previous: Repeat?, until: Duration? }
 
 // One board's findings so far. `previous` has each phrase's last match in the log's order.
 pub type Tally {
@@ -86,8 +88,11 @@ pub fn Tally.add(
 
   previous = @previous.get(phrase)
   receipt = if @key_to_join(phrase, at, previous) is some(key) {
-    @by_key[key].count += 1
-    Receipt { slot: key.slot, previous }
+    edit finding = @by_key[key]
+    until = finding.until
+    finding.count += 1
+    if at - finding.start >= @window { finding.until = max(until else at, at) }
+    Receipt { slot: key.slot, previous, until }
   } else {
     key = Key { phrase, slot: slot_of(at, @window) }
     @by_key[key] = Finding {
@@ -100,7 +105,7 @@ pub fn Tally.add(
     }
 
     @next_ordinal += 1
-    Receipt { slot: key.slot, previous }
+    Receipt { slot: key.slot, previous, until: none }
   }
 
   @previous[phrase] = Repeat { at, slot: receipt.slot }
@@ -121,7 +126,14 @@ pub fn Tally.take_back(edit self, phrase: PhraseId, receipt: Receipt, count: Int
     panic("a finding can only give back the matches that joined it")
   }
 
-  if left == 0 { @by_key.swap_remove(key) } else { @by_key[key].count = left }
+  if left == 0 {
+    @by_key.swap_remove(key)
+  } else {
+    edit finding = @by_key[key]
+    finding.count = left
+    finding.until = receipt.until
+  }
+
   if receipt.previous is some(previous) {
     @previous[phrase] = previous
   } else {

@@ -1,8 +1,13 @@
-// Returns the start and the count of each finding, for one phrase and a window of a minute.
-fn collapsed(times: [Duration]) -> List<(Duration, Int)> {
+// Returns the findings for one phrase and a window of a minute.
+fn findings_at(times: [Duration]) -> List<Finding> {
   var tally = Tally(1m)
   for index, at in times { tally.add(0, at, index + 1, () => "match {index}") }
-  tally.findings().map(finding => (finding.start, finding.count))
+  tally.findings()
+}
+
+// Returns the start and the count of each.
+fn collapsed(times: [Duration]) -> List<(Duration, Int)> {
+  findings_at(times).map(finding => (finding.start, finding.count))
 }
 
 expect collapsed([]) == []
@@ -47,6 +52,15 @@ test "a time far in the future doesn't swallow the matches after it" {
   expect collapsed([0s, far, 2m, 4m]) == [(0s, 1), (far, 1), (2m, 1), (4m, 1)]
 }
 
+fn untils(times: [Duration]) -> List<Duration?> { findings_at(times).map(finding => finding.until) }
+
+test "a finding lasts until its latest time, if that's a window or more after its start" {
+  expect untils([0s, 30s, 1m - 1us]) == [none]
+  expect untils([0s, 30s, 1m]) == [1m]
+  expect untils([0s, 50s, 100s, 70s, 20s]) == [100s]
+  expect untils([0s, -50s, -100s]) == [none]
+}
+
 type FewPhrases = Int where 0 <= it <= 2
 type Seconds = Int where -30 <= it <= 30
 type WindowSeconds = Int where 1 <= it <= 12
@@ -88,6 +102,12 @@ test "agrees with searching a plain list" (
     }
 
     model[joined[index]].count += 1
+  }
+
+  for place, edit finding in model {
+    own = List.filled_by(matches.size, index => index).filter(index => joined[index] == place)
+    latest = own.map(index => 1s * matches[index].1).max() else panic("it has a match")
+    if latest - finding.start >= window { finding.until = latest }
   }
 
   expect tally.findings() == model

@@ -476,7 +476,7 @@ test "runs may overlap or nest, and what they leave collapses as usual" with sce
       note: Power cycle didn't end, 1x from line 1
       note: Loopback didn't end, 1x from line 6
       note: tests excused 1x Link is Down
-      warning  2027-01-06T08:00:10Z  3x  line 2  Link is Down
+      warning  2027-01-06T08:00:10Z  3x  line 2  Link is Down (until 2027-01-06T08:01:10Z)
       info     2027-01-06T08:01:10Z  1x  line 8  Fan slow
       > 2: [2027-01-06 08:00:10] eth0: Link is Down
       > 8: [2027-01-06 08:01:10] Fan slow
@@ -630,6 +630,83 @@ test "a benign match meets expect:, and the notes come in order" with scenarios 
   check_report(source, [("benign.log", benign_log), ("all.log", all_log)], CommandResult { stdout })
 }
 
+test "a storm is one row, which says when it stopped" with scenarios {
+  source = "warning: Corrected ECC error\n"
+  a_log = """
+    [2027-01-06 01:00:00] boot
+    [2027-01-06 02:00:00] Corrected ECC error
+    [2027-01-06 02:04:00] Corrected ECC error
+    [2027-01-06 02:08:00] Corrected ECC error
+    [2027-01-06 02:12:00] Corrected ECC error
+    [2027-01-06 02:16:00] Corrected ECC error
+    [2027-01-06 02:20:00] Corrected ECC error
+    [2027-01-06 09:00:00] Corrected ECC error
+
+    """
+
+  stdout = """
+    WATCH a.log
+      warning  2027-01-06T02:00:00Z  6x  line 2  Corrected ECC error (until 2027-01-06T02:20:00Z)
+      warning  2027-01-06T09:00:00Z  1x  line 8  Corrected ECC error
+      > 2: [2027-01-06 02:00:00] Corrected ECC error
+
+    1 board: 0 fail, 1 watch, 0 pass
+
+    """
+
+  check_report(source, [("a.log", a_log)], CommandResult { stdout })
+}
+
+test "a pause of exactly a window ends a storm, and only a long storm says until" with scenarios {
+  source = "warning: Corrected ECC error\n"
+  a_log = """
+    [2027-01-06 02:00:00] Corrected ECC error
+    [2027-01-06 02:04:59] Corrected ECC error
+    [2027-01-06 02:09:59] Corrected ECC error
+    [2027-01-06 02:12:00] Corrected ECC error
+    [2027-01-06 02:14:59] Corrected ECC error
+
+    """
+
+  stdout = """
+    WATCH a.log
+      warning  2027-01-06T02:00:00Z  2x  line 1  Corrected ECC error
+      warning  2027-01-06T02:09:59Z  3x  line 3  Corrected ECC error (until 2027-01-06T02:14:59Z)
+      > 1: [2027-01-06 02:00:00] Corrected ECC error
+
+    1 board: 0 fail, 1 watch, 0 pass
+
+    """
+
+  check_report(source, [("a.log", a_log)], CommandResult { stdout })
+}
+
+test "one phrase's matches don't keep another's storm going" with scenarios {
+  source = "critical: Machine check\nwarning: Link is Down\n"
+  a_log = """
+    [2027-01-06 02:00:00] Link is Down
+    [2027-01-06 02:01:00] Machine check
+    [2027-01-06 02:04:00] Machine check
+    [2027-01-06 02:07:00] Link is Down
+    [2027-01-06 02:08:00] Machine check
+
+    """
+
+  stdout = """
+    FAIL a.log
+      critical  2027-01-06T02:01:00Z  3x  line 2  Machine check (until 2027-01-06T02:08:00Z)
+      warning   2027-01-06T02:00:00Z  1x  line 1  Link is Down
+      warning   2027-01-06T02:07:00Z  1x  line 4  Link is Down
+      > 2: [2027-01-06 02:01:00] Machine check
+      > 1: [2027-01-06 02:00:00] Link is Down
+
+    1 board: 1 fail, 0 watch, 0 pass
+
+    """
+
+  check_report(source, [("a.log", a_log)], CommandResult { exit_code: 1, stdout })
+}
+
 test "an ignored match doesn't keep a storm going" with scenarios {
   source = """
     test: ECC injection
@@ -666,6 +743,112 @@ test "an ignored match doesn't keep a storm going" with scenarios {
     """
 
   check_report(source, [("a.log", a_log)], CommandResult { stdout })
+}
+
+test "an excused match doesn't change a storm's times, but one after a broken begin does"
+    with scenarios {
+  source = """
+    test: ECC injection
+      begin: EINJ start
+      end: EINJ done
+    warning: Corrected ECC error
+      benign: simulated Corrected ECC error
+      during: ECC injection
+
+    """
+
+  a_log = """
+    [2027-01-06 02:00:00] Corrected ECC error
+    [2027-01-06 02:04:00] Corrected ECC error
+    [2027-01-06 02:05:00] EINJ start
+    [2027-01-06 02:06:00] Corrected ECC error
+    [2027-01-06 02:07:00] EINJ done
+    [2027-01-06 02:08:00] Corrected ECC error
+    [2027-01-06 02:09:00] EINJ start
+    [2027-01-06 02:10:00] Corrected ECC error
+    [2027-01-06 02:11:00] EINJ done
+
+    """
+
+  b_log = """
+    [2027-01-06 02:00:00] Corrected ECC error
+    [2027-01-06 02:01:00] EINJ start
+    [2027-01-06 02:04:00] Corrected ECC error
+    [2027-01-06 02:08:00] Corrected ECC error
+
+    """
+
+  stdout = """
+    WATCH a.log
+      note: tests excused 2x Corrected ECC error
+      warning  2027-01-06T02:00:00Z  3x  line 1  Corrected ECC error (until 2027-01-06T02:08:00Z)
+      > 1: [2027-01-06 02:00:00] Corrected ECC error
+
+    WATCH b.log
+      note: ECC injection didn't end, 1x from line 2
+      warning  2027-01-06T02:00:00Z  3x  line 1  Corrected ECC error (until 2027-01-06T02:08:00Z)
+      > 1: [2027-01-06 02:00:00] Corrected ECC error
+
+    2 boards: 0 fail, 2 watch, 0 pass
+
+    """
+
+  check_report(source, [("a.log", a_log), ("b.log", b_log)], CommandResult { stdout })
+}
+
+test "a storm lasts until its latest time, which a line without one may take" with scenarios {
+  source = "info: Fan retry\n"
+  a_log = """
+    [2027-01-06 02:00:00] Fan retry
+    [2027-01-06 02:00:20] Fan retry
+    [2027-01-06 02:00:45.5] status
+    Fan retry
+    [2027-01-06 02:00:44] Fan retry
+
+    """
+
+  b_log = """
+    Fan retry
+    Fan retry
+
+    """
+
+  stdout = """
+    PASS a.log
+      info  2027-01-06T02:00:00Z  4x  line 1  Fan retry (until 2027-01-06T02:00:45.5Z)
+      > 1: [2027-01-06 02:00:00] Fan retry
+
+    PASS b.log
+      note: no timestamps, so all repeats collapse
+      info  -  2x  line 1  Fan retry
+      > 1: Fan retry
+
+    2 boards: 0 fail, 0 watch, 2 pass
+
+    """
+
+  check_report(
+    source,
+    [("a.log", a_log), ("b.log", b_log)],
+    CommandResult { stdout },
+    "--window 30s",
+  )
+}
+
+test "findings start a window apart even if the clock jumps back between storms" with scenarios {
+  times = ["08:00:00", "09:00:00", "08:01:00", "08:05:00"]
+  stdout = """
+    PASS a.log
+      info  2027-01-06T08:00:00Z  3x  line 1  reboot (until 2027-01-06T08:05:00Z)
+      info  2027-01-06T09:00:00Z  1x  line 2  reboot
+      > 1: 2027-01-06 08:00:00 reboot
+
+    1 board: 0 fail, 0 watch, 1 pass
+
+    """
+
+  log = times.map(at => "2027-01-06 {at} reboot\n").join("")
+  check_report(faults, [("a.log", log)], CommandResult { stdout })
 }
 
 test "a mistake in a test, or in naming one, is refused with its line" with scenarios {
@@ -974,7 +1157,7 @@ type Second = Int where 0 <= it <= 9
 data Line { second: Second?, pieces: Pieces, ends_with_cr_lf: Bool }
 type Lines = List<Line> where it.size <= 8
 type WindowSeconds = Int where 1 <= it <= 4
-data ModelFinding { second: Int, line_number: Int, count: Int }
+data ModelFinding { second: Int, line_number: Int, seconds: List<Int> = [] }
 
 // The catalog's finish: line. A context excuses a fault, but never the finish text.
 table Finish  | piece: Piece? | entry: Str {
@@ -1028,11 +1211,11 @@ fn model_findings(lines: [Line], fault: Piece, window: Int) -> List<ModelFinding
       } else if near.min_by(other => other.second) is some(earliest) {
         found.find(earliest) else panic("it came from there")
       } else {
-        found.push(ModelFinding { second: now, line_number: index + 1, count: 0 })
+        found.push(ModelFinding { second: now, line_number: index + 1 })
         found.size - 1
       }
 
-      found[place].count += 1
+      found[place].seconds.push(now)
       previous = (now, place)
     }
   }
@@ -1054,7 +1237,12 @@ fn model_board(lines: [Line], window: Int, finish: Piece?) -> (Text, List<Text>)
   for (fault, severity, phrase) in model_phrases {
     for finding in model_findings(lines, fault, window) {
       start = if has_times { "2027-01-06T08:00:0{finding.second}Z" } else { "-" }
-      rows.push("{severity} {start} {finding.count}x line {finding.line_number} {phrase}")
+      var row = "{severity} {start} {finding.seconds.size}x line {finding.line_number} {phrase}"
+      if finding.seconds.max() is some(latest) and latest - finding.second >= window {
+        row.add(" (until 2027-01-06T08:00:0{latest}Z)")
+      }
+
+      rows.push(row)
     }
   }
 

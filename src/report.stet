@@ -130,10 +130,25 @@ fn finding_row(finding: Finding, phrase: Phrase, first_stamp: Moment?) -> List<T
   claim result is [severity, _, count, _, text]
     and severity == phrase.severity.name
     and count == signed_decimal(finding.count) + ['x']
-    and text == phrase.text
+    and if finding.until is none {
+      text == phrase.text
+    } else {
+      text.starts_with(phrase.text) and text[phrase.text.size..].starts_with(" (until ")
+    }
 
-  start = first_stamp.map(first => "{time.Timestamp.of(first + finding.start)}") else "-"
-  [phrase.severity.name, start, "{finding.count}x", "line {finding.line_number}", phrase.text]
+  start = time_text(finding.start, first_stamp)
+  ending = finding.until.map(until => " (until {time_text(until, first_stamp)})") else ""
+  [
+    phrase.severity.name,
+    start,
+    "{finding.count}x",
+    "line {finding.line_number}",
+    phrase.text + ending,
+  ]
+}
+
+fn time_text(elapsed: Duration, first_stamp: Moment?) -> Text {
+  first_stamp.map(first => "{time.Timestamp.of(first + elapsed)}") else "-"
 }
 
 fn aligned(rows: [List<Text>]) -> List<Text> {

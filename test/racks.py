@@ -15,7 +15,7 @@ import time
 BOARDS = int(sys.argv[1]) if len(sys.argv) > 1 else 200
 LINES = int(sys.argv[2]) if len(sys.argv) > 2 else 8640
 DAY = datetime.datetime(2027, 1, 6)
-FINDING = re.compile(r"  (critical|warning|info) +(\S+)Z +(\d+)x +line \d+ +(.*)")
+FINDING = re.compile(r"  (critical|warning|info) +(\S+)Z +(\d+)x +line \d+ +(.*?)(?: \(until (\S+)Z\))?")
 
 rng = random.Random(1)
 parts = ["EDAC", "nvme", "pcieport", "mce", "ipmi", "ixgbe", "thermal", "ACPI"]
@@ -55,7 +55,7 @@ def check(what, planted, window, notes=None):
     assert boards.keys() == planted.keys()
     for name, (verdict, findings) in boards.items():
         counts, starts = collections.Counter(), collections.defaultdict(list)
-        for severity, start, count, phrase in findings:
+        for severity, start, count, phrase, _ in findings:
             assert severity == severities[phrase], (name, phrase)
             counts[phrase] += int(count)
             starts[phrase].append(datetime.datetime.fromisoformat(start))
