@@ -50,7 +50,7 @@ def triage(what, logs, window, notes=None):
 
 
 def check(what, planted, window, notes=None):
-    """Takes each log's count of unexcused matches for each phrase."""
+    """Takes each log's count of unexcused matches for each phrase, and returns the boards."""
     code, boards = triage(what, list(planted), window, notes)
     assert boards.keys() == planted.keys()
     for name, (verdict, findings) in boards.items():
@@ -67,6 +67,13 @@ def check(what, planted, window, notes=None):
         seen = {severities[phrase] for phrase in counts}
         assert verdict == ("FAIL" if "critical" in seen else "WATCH" if "warning" in seen else "PASS")
     assert code == any(verdict == "FAIL" for verdict, _ in boards.values())
+    return boards
+
+
+def check_one_row(what, log, count, start, until, window, notes=None):
+    """Checks that the noisy phrase has one row, with these times."""
+    _, findings = check(what, {log: {noisy: count}}, window, notes)[log]
+    assert findings == [(severities[noisy], start, str(count), noisy, until)], findings[:5]
 
 
 def stamp(second):
@@ -104,6 +111,9 @@ noisy = phrases[0]
 write("backward.log", "".join(f"{stamp(-n)} {noisy}\n" * 10 for n in range(86400)))
 check("a storm with a clock that runs backward", {"backward.log": {noisy: 864000}}, 1)
 
+write("day.log", "".join(f"{stamp(n)} {noisy}\n" for n in range(0, 86400, 20)))
+check_one_row("a storm all day", "day.log", 4320, "2027-01-06T00:00:00", "2027-01-06T23:59:40", 300)
+
 write("one-line.log", stamp(0) + f" {noisy} injected {noisy}" * 500000)
 check("a storm on one line", {"one-line.log": {noisy: 500000}}, 300)
 
@@ -132,6 +142,12 @@ storm = "".join(f"{stamp(n)} {noisy}\n" * 10 for n in range(86400))
 write("endless.log", f"EINJ start\n{storm}")
 notes = ["injection didn't end, 1x from line 1"]
 check("a storm after a broken begin", {"endless.log": {noisy: 864000}}, 1, notes)
+start, until = "2027-01-06T00:00:00", "2027-01-06T23:59:59"
+check_one_row("the same with a longer window", "endless.log", 864000, start, until, 2, notes)
+
+write("joined.log", f"{stamp(-1)} {noisy} EINJ start\n{storm}EINJ done")
+notes = [f"tests excused 864000x {noisy}"]
+check_one_row("a storm that's taken back", "joined.log", 1, "2027-01-05T23:59:59", None, 2, notes)
 
 write("ended.log", f"{noisy} EINJ start\n{storm}EINJ done {noisy}")
 notes = [f"tests excused 864000x {noisy}"]
