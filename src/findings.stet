@@ -86,6 +86,49 @@ pub fn Tally.add(
     @counted(each) == (old self).counted(each) + if each == phrase { 1 } else { 0 }
   }
 
+  // A storm goes on until it pauses for a whole window. A match after that starts a finding, unless
+  // that would be too close to another's start.
+  spec joined = Key { phrase, slot: result.slot }
+  claim if (old @previous).get(phrase) is some(last) and is_near(last.at, at, @window) {
+    result.slot == last.slot and (old @by_key).has(joined)
+  } else {
+    (old @by_key).has(joined) == any _, finding in old @by_key {
+      finding.phrase == phrase and is_near(finding.start, at, @window)
+    }
+  }
+
+  claim every each: PhraseId {
+    @previous.get(each)
+      == if each == phrase { Repeat { at, slot: result.slot } } else { (old @previous).get(each) }
+  }
+
+  // Only that finding changes. It keeps its first match's place, and lasts until its latest time.
+  claim every key: Key { key == joined or @by_key.get(key) == (old @by_key).get(key) }
+  claim @by_key.get(joined) is some(after)
+    and if (old @by_key).get(joined) is some(before) {
+      spec is_late = at.micros() - before.start.micros() >= @window.micros()
+      spec is_latest = before.until is none or before.until is some(until) and until < at
+      after == Finding {
+        ..before,
+        count: after.count,
+        until: if is_late and is_latest { at } else { before.until },
+      }
+    } else {
+      after.start == at and after.line_number == line_number and after.until is none
+    }
+
+  // The receipt is good for this match, and for any more that go on to join the same finding.
+  claim @is_ahead_of(old self, phrase, result, 1)
+  claim every earlier: Tally {
+    every first: Receipt {
+      every count: Int {
+        if (old self).is_ahead_of(earlier, phrase, first, count) and first.slot == result.slot {
+          @is_ahead_of(earlier, phrase, first, count + 1)
+        }
+      }
+    }
+  }
+
   previous = @previous.get(phrase)
   receipt = if @key_to_join(phrase, at, previous) is some(key) {
     edit finding = @by_key[key]
@@ -120,6 +163,13 @@ pub fn Tally.take_back(edit self, phrase: PhraseId, receipt: Receipt, count: Int
     @counted(each) == (old self).counted(each) - if each == phrase { count } else { 0 }
   }
 
+  // They leave no trace in any finding's times, and can't keep a storm going.
+  claim every earlier: Tally {
+    if (old self).is_ahead_of(earlier, phrase, receipt, count) { @agrees_with(earlier, phrase) }
+  }
+
+  claim every other: PhraseId { other == phrase or @agrees_with(old self, other) }
+
   key = Key { phrase, slot: receipt.slot }
   left = @by_key[key].count - count
   if left < 0 {
@@ -139,6 +189,35 @@ pub fn Tally.take_back(edit self, phrase: PhraseId, receipt: Receipt, count: Int
   } else {
     @previous.swap_remove(phrase)
   }
+}
+
+// The two have the same findings for the phrase, and the same previous match.
+spec fn Tally.agrees_with(self, other: Tally, phrase: PhraseId) -> Bool {
+  @previous.get(phrase) == other.previous.get(phrase) and every key: Key {
+    key.phrase != phrase or @by_key.get(key) == other.by_key.get(key)
+  }
+}
+
+// For this phrase, the tally is an earlier one with `count` more matches in the receipt's finding.
+spec fn Tally.is_ahead_of(
+  self,
+  earlier: Tally,
+  phrase: PhraseId,
+  receipt: Receipt,
+  count: Int,
+) -> Bool {
+  spec joined = Key { phrase, slot: receipt.slot }
+  receipt.previous == earlier.previous.get(phrase)
+    and (every key: Key {
+      key.phrase != phrase or key == joined or @by_key.get(key) == earlier.by_key.get(key)
+    })
+    and @by_key.get(joined) is some(after)
+    and if earlier.by_key.get(joined) is some(before) {
+      after.count == before.count + count
+        and before == Finding { ..after, count: before.count, until: receipt.until }
+    } else {
+      after.count == count
+    }
 }
 
 fn Tally.key_to_join(self, phrase: PhraseId, at: Duration, previous: Repeat?) -> Key? {
