@@ -61,6 +61,22 @@ test "a match in two runs of one test is excused once" {
     == [Lapse { test_name: "t", missed: 1, count: Count { times: 2, first_line: 1 } }]
 }
 
+test "a run with several matches leaves a storm as it was before the first" {
+  log = """
+    2027-01-06 08:00:00 hot
+    2027-01-06 08:04:00 hot
+    2027-01-06 08:06:00 hot go
+    2027-01-06 08:09:00 hot
+    2027-01-06 08:10:00 hot stop
+    2027-01-06 08:11:00 hot
+    """
+
+  found =
+    scanned(log, catalog.parse("test: t\nbegin: go\nend: stop\ninfo: hot\nduring: t")).findings
+  expect found.map(finding => (finding.start, finding.until, finding.count))
+    == [(0s, 6m, 3), (11m, none, 1)]
+}
+
 // A plain model of tests, from the ticket's words. It has the whole log, and tries every position.
 data Span { start: Int, end: Int }
 data ModelRuns { whole: List<Span>, broken_starts: List<Int> }
