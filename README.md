@@ -31,8 +31,15 @@ begin with `>`. A board **fails** if it has a critical finding, is on **watch** 
 its log is blank, a test didn't end or missed a fault, or its burn-in didn't finish, and otherwise
 **passes**.
 
-`--window` sets how long after a finding's first match its repeats collapse into it, such as `30s`
-or `1h`. The default is `5m`.
+A match that's less than a window from its phrase's previous match joins that one's finding, so a
+fault that never lets up is one row. Ignored matches play no part. If a finding's latest time is a
+window or more after its start, its row ends with that time:
+
+      warning  2027-01-06T00:00:00Z  4320x  line 1  Corrected ECC error (until 2027-01-06T23:59:40Z)
+
+`--window` sets how long a pause ends a finding, such as `30s` or `1h`. The default is `5m`. If the
+clock jumps back to less than a window from the start of an earlier finding, a match that would
+start a new one joins that one instead.
 
 The exit code is 0 if no board fails and 1 if one does. It's 2 for a bad option, a bad catalog or a
 log that can't be read, even if a board failed too, and 3 if the report couldn't be written. A
@@ -80,6 +87,10 @@ makes a **run**, from the begin's first character to the end's last, on one line
 begin is **broken** and excuses nothing, and any other end does nothing. Tests are independent: they
 may share banners, and their runs may nest or overlap.
 
+**When tests share an end banner, a later test can close one that crashed.** The crashed test then
+has one long run, which excuses its phrases all the way to that end. It gets no `didn't end` note,
+and the board can pass. To avoid that, give each test an end banner of its own.
+
 A match is ignored if it lies wholly inside a run of a test that its phrase names. `expect:` also
 says that each run has to hold a whole match of the phrase, even if something else excuses it too.
 A run without one is a **miss**. The report has a note for each of these, in this order:
@@ -119,6 +130,10 @@ Proved:
   aren't ignored, whatever bytes the log holds and however long its lines are. With the count that
   tests excused, they add up to what they would if the catalog had no tests.
 - A board's findings for one phrase start at least a window apart, in whatever order the times come.
+- As each match is counted, it joins the finding of its phrase's previous match if that's less than
+  a window away. Otherwise it starts a finding, unless one of its phrase starts less than a window
+  from it. Joining a finding changes only its count and its `until`, which moves to the match's time
+  if that's later, and a window or more after the start.
 - A board fails exactly when it has a critical finding, which is when its log has a critical match
   that isn't ignored. It passes exactly when its log isn't blank, all its findings are `info`, no
   begin is broken, no run is a miss, and one of its lines holds the finish text, if the catalog has
@@ -128,8 +143,8 @@ Proved:
 - Every log is judged by the window and the catalog file in the options, and by all the phrases,
   the tests and the finish text that were read from that file.
 - A board is headed by its own verdict. Its table has one row for each finding, with that finding's
-  severity, count and phrase. If it has findings, they give it one to five lines of evidence, and
-  the first is from a finding of its worst severity.
+  severity, count and phrase, and `(until` just if the finding has such a time. If it has findings,
+  they give it one to five lines of evidence, and the first is from a finding of its worst severity.
 - No name, phrase or log can put a control character or a line break in the report.
 - Once the report is written, the exit code is 2 if a log is unread, or else 1 if a board fails, or
   else 0. If writing it returns an error, the code is 3.
@@ -144,20 +159,24 @@ Where the proofs stop:
   plain search. That it gives them in order is checked on every line.
 - They also suppose that a log doesn't change while it's read. Tests grow a log, cut it short and
   fail a read, at each of the tool's file operations in turn.
+- A match in a run is counted, and taken back when the run ends. It's proved that this restores the
+  findings and the previous match, given the record that was made when it was counted. That the
+  right record is used is only tested. So, for a whole log, it's only tested that a fault that never
+  pauses is one finding, and that an excused match leaves no trace in storms, times or evidence.
 - They cover a table's rows. Lining those up in columns is only tested.
 - They don't say that a good log or catalog is accepted, or that the tool never panics.
 
 Also only tested: that the catalog, including its tests and its `finish:` line, and the options are
 read as written, refusing a comment after a text, a misplaced line or a mistake in a test, reading
-the timestamps and giving each match its time, which finding a repeat joins, that an excused match
-leaves no trace in the findings' times or evidence, how many broken begins and misses there are, the
-times and line numbers that are printed, recognizing a log that isn't plain text, which other
-evidence is shown, how it's quoted, and the report's order, notes and totals. The collapsing, the
-rules for tests and the whole tool are compared with plain models on generated input, and the whole
-report is compared with and without NULs and color codes. test/racks.py checks the spec's four rules
-on the printed report, for 200 boards and 800 phrases, and for storms of faults, noise and runs.
+the timestamps and giving each match its time, which earlier finding a match joins after the clock
+jumps back, how many broken begins and misses there are, the times and line numbers that are
+printed, recognizing a log that isn't plain text, which other evidence is shown, how it's quoted,
+and the report's order, notes and totals. The collapsing, the rules for tests and the whole tool are
+compared with plain models on generated input, and the whole report is compared with and without
+NULs and color codes. test/racks.py checks the spec's four rules on the printed report, for 200
+boards and 800 phrases, and for storms of faults, noise and runs.
 
 On four cores, 500 logs of 86,400 lines (2.8 GB) took about 3 seconds and 21 MB of memory. Memory
 grows with the number of findings and with the longest line. Once a test has begun, it also grows by
-a few dozen bytes for each fault that follows another begin or a jump of the clock. Logs with color
+about 60 bytes for each fault that follows another begin or a jump of the clock. Logs with color
 codes and a NUL in every line take about 40% longer.

@@ -77,6 +77,14 @@ test "a run with several matches leaves a storm as it was before the first" {
     == [(0s, 6m, 3), (11m, none, 1)]
 }
 
+// README.md warns of this.
+test "a later test that shares an end banner closes one that crashed" {
+  source_text =
+    "test: a\nbegin: A\nend: done\ntest: b\nbegin: B\nend: done\ncritical: hot\nduring: a"
+  wanted = catalog.parse(source_text)
+  expect scanned("A\nreboot\nhot\nB\ndone", wanted).verdict(wanted.phrases) == :passed
+}
+
 // A plain model of tests, from the ticket's words. It has the whole log, and tries every position.
 data Span { start: Int, end: Int }
 data ModelRuns { whole: List<Span>, broken_starts: List<Int> }
