@@ -129,22 +129,22 @@ Proved:
 - For each board and phrase, the counts on the findings add up to the matches in the whole log that
   aren't ignored, whatever bytes the log holds and however long its lines are. With the count that
   tests excused, they add up to what they would if the catalog had no tests.
-- A board's findings for one phrase start at least a window apart, in whatever order the times come.
-- As each match is counted, it joins the finding of its phrase's previous match if that's less than
-  a window away. Otherwise it starts a finding, unless one of its phrase starts less than a window
-  from it. Joining a finding changes only its count and its `until`, which moves to the match's time
-  if that's later, and a window or more after the start.
+- A board's findings for one phrase start at least `--window` apart, in whatever order times come.
+- The step that counts one match follows the rule for storms. The match joins the finding of its
+  phrase's previous match if that's less than a window away. Otherwise it starts a finding, unless
+  that would be less than a window from another's start. Joining never moves a finding's start or
+  line, and `until` keeps its latest time, once that's a window or more after the start.
 - A board fails exactly when it has a critical finding, which is when its log has a critical match
   that isn't ignored. It passes exactly when its log isn't blank, all its findings are `info`, no
   begin is broken, no run is a miss, and one of its lines holds the finish text, if the catalog has
   one.
 - A log gets no verdict if a read of it fails, or if it's recognized as compressed, UTF-16 or
   UTF-32. Each log that's named is in the report once, whatever happened to the others.
-- Every log is judged by the window and the catalog file in the options, and by all the phrases,
-  the tests and the finish text that were read from that file.
+- Every log is judged by all the phrases, the tests and the finish text that were read from the
+  catalog file in the options.
 - A board is headed by its own verdict. Its table has one row for each finding, with that finding's
-  severity, count and phrase, and `(until` just if the finding has such a time. If it has findings,
-  they give it one to five lines of evidence, and the first is from a finding of its worst severity.
+  severity, count and phrase, and an `(until …)` exactly when the finding has one. A board with
+  findings has one to five lines of evidence, and the first is from a finding of its worst severity.
 - No name, phrase or log can put a control character or a line break in the report.
 - Once the report is written, the exit code is 2 if a log is unread, or else 1 if a board fails, or
   else 0. If writing it returns an error, the code is 3.
@@ -159,22 +159,27 @@ Where the proofs stop:
   plain search. That it gives them in order is checked on every line.
 - They also suppose that a log doesn't change while it's read. Tests grow a log, cut it short and
   fail a read, at each of the tool's file operations in turn.
-- A match in a run is counted, and taken back when the run ends. It's proved that this restores the
-  findings and the previous match, given the record that was made when it was counted. That the
-  right record is used is only tested. So, for a whole log, it's only tested that a fault that never
-  pauses is one finding, and that an excused match leaves no trace in storms, times or evidence.
+- The rule for storms is proved for one match at a time, and not for a whole log. So it's only
+  tested that a fault that never pauses is one row, that a pause of `--window` starts a new one, and
+  that the row has the right start and `(until …)`. It's also only tested that a match that a test
+  excuses leaves no trace in storms, times or evidence. No verdict depends on any of these.
 - They cover a table's rows. Lining those up in columns is only tested.
 - They don't say that a good log or catalog is accepted, or that the tool never panics.
 
-Also only tested: that the catalog, including its tests and its `finish:` line, and the options are
-read as written, refusing a comment after a text, a misplaced line or a mistake in a test, reading
-the timestamps and giving each match its time, which earlier finding a match joins after the clock
-jumps back, how many broken begins and misses there are, the times and line numbers that are
-printed, recognizing a log that isn't plain text, which other evidence is shown, how it's quoted,
-and the report's order, notes and totals. The collapsing, the rules for tests and the whole tool are
-compared with plain models on generated input, and the whole report is compared with and without
-NULs and color codes. test/racks.py checks the spec's four rules on the printed report, for 200
-boards and 800 phrases, and for storms of faults, noise and runs.
+Also only tested:
+- Reading the options and the catalog as they're written, including tests and the `finish:` line,
+  and refusing a comment after a text, a misplaced line or a mistake in a test.
+- Reading the timestamps, giving each match its time, and choosing which earlier finding a match
+  joins after the clock jumps back.
+- Recognizing a log that isn't plain text.
+- The report's order, notes, times, line numbers and last line, including how many broken begins and
+  misses there are.
+- Which evidence follows the first line, and how evidence is quoted.
+
+The collapsing, the rules for tests and the whole tool are compared with plain models on generated
+input, and the whole report is compared with and without NULs and color codes. test/racks.py checks
+the spec's four rules on the printed report, for 200 boards and 800 phrases, and for storms of
+faults, noise and runs.
 
 On four cores, 500 logs of 86,400 lines (2.8 GB) took about 3 seconds and 21 MB of memory. Memory
 grows with the number of findings and with the longest line. Once a test has begun, it also grows by
