@@ -871,6 +871,41 @@ test "a mistake in a test, or in naming one, is refused with its line" with scen
   check_refusal(source, message)
 }
 
+const loopback = "test: Loopback\n  begin: LB start\n  end: LB done\n"
+
+test "commenting out a phrase doesn't give its tests to the one above" with scenarios {
+  check_refusal(
+    "{loopback}critical: Kernel panic\n# warning: Link is Down\n\n  during: Loopback\n",
+    "line 7: a commented-out phrase comes before this line, so comment this line out too, or move it",
+  )
+}
+
+test "a phrase may be commented out along with its tests, and other comments may stay"
+    with scenarios {
+  entries = """
+    critical: Kernel panic
+    # warning: Link is Down
+    #   during: Loopback
+    warning: ECC error
+      # The loopback test upsets memory
+      during: Loopback
+
+    """
+
+  stdout = """
+    FAIL a.log
+      note: tests excused 1x ECC error
+      critical  2027-01-06T08:00:00Z  1x  line 3  Kernel panic
+      > 3: Kernel panic
+
+    1 board: 1 fail, 0 watch, 0 pass
+
+    """
+
+  log = "2027-01-06T08:00:00 LB start\nLink is Down\nKernel panic\nECC error\nLB done\n"
+  check_report(loopback + entries, [("a.log", log)], CommandResult { exit_code: 1, stdout })
+}
+
 test "a byte-order mark doesn't hide the first timestamp" with scenarios {
   with_tool(() => {
     write_file("marked", "\u{feff}2027-01-06 08:00:00 reboot")
