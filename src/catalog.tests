@@ -262,3 +262,51 @@ test "a comment never becomes part of a text" (words: Marks, remark: Marks) {
     expect parse(source) fails Invalid.line(2, _)
   }
 }
+
+// What may follow a phrase's line.
+type Follower = benign | during | expected | remark | empty
+type Followers = List<Follower> where it.size <= 3
+type Blocks = List<(Severity, Followers)> where it.size <= 4
+
+// Each phrase contains those above it, so any of them would accept its contexts and its tests.
+fn block_lines(number: Int, severity: Severity, followers: [Follower]) -> List<Text> {
+  text = "x".repeat(number + 1)
+  var lines: List<Text> = ["{severity.name}: {text}"]
+  for at, follower in followers {
+    lines.push(match follower {
+      :benign => "benign: no {text}"
+      :during => "during: t{at}"
+      :expected => "expect: t{at}"
+      :remark => "# Not {severity.name}: {text}"
+      :empty => ""
+    })
+  }
+
+  lines
+}
+
+const three_tests = ["t0", "t1", "t2"].map(name => "test: {name}\nbegin: go\nend: stop\n").join("")
+
+test "commenting out a phrase is the same as deleting it, unless it leaves an excuse behind" (
+  blocks: Blocks,
+) {
+  var lines: List<Text> = ["critical: first"], phrases = List<(Int, Followers)>()
+  for number, (severity, followers) in blocks {
+    phrases.push((lines.size, followers))
+    lines.append(block_lines(number, severity, followers))
+  }
+
+  for (at, followers) in phrases {
+    deleted = (lines[..at] + lines[at + 1 + followers.size..]).join("\n")
+    excuse = followers.find_where(follower => follower is not :remark | :empty)
+    for marker in ["#", "# ", " ## #\t"] + spaces.char_list().map(space => "#{space}") {
+      source = (lines[..at] + [marker + lines[at]] + lines[at + 1..]).join("\n")
+      if excuse is some(below) {
+        expect parse("{source}\n{three_tests}") fails Invalid.line(number, _)
+          and number == at + below + 2
+      } else {
+        expect parse("{source}\n{three_tests}") == parse("{deleted}\n{three_tests}")
+      }
+    }
+  }
+}
