@@ -24,6 +24,8 @@
 10. A fault that never pauses for a whole window is one finding, however long it goes on.
 11. An ignored match never keeps a storm going, and never changes a finding's times.
 12. How repeats collapse never changes a board's verdict.
+13. Commenting out one phrase's line either gets the catalog refused, or leaves every other phrase
+    with just the excuses that it had.
 
 ## Other rules
 - A board is named by its log's path as it was given. A path that's given twice is read once, but
@@ -71,5 +73,6 @@
   then meets `expect:` for both, and is excused once.
 - Spaces of any kind, such as no-break spaces, are dropped from the ends of an unquoted text. One
   just before a `#` in what's left gets the catalog refused.
+- The spaces before a commented-out phrase's label may be of any kind too, including tabs.
 - The window has to be longer than zero.
 - An option that's given twice is refused, so there's only ever one catalog.

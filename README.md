@@ -61,6 +61,10 @@ A comment needs a line of its own. A text with a `#` after a space is refused un
 in `"CPU #3 stuck"`, though `#GP fault` and `Oops [#1]` need no quotes. A text that holds a NUL or a
 color code is refused too, since those are dropped from logs.
 
+To comment out a phrase, comment out its `benign:`, `during:` and `expect:` lines too. One of those
+is refused if a commented-out phrase lies between it and its phrase. That's a comment that begins
+with `critical:`, `warning:` or `info:`, after any mix of `#`s and spaces.
+
 Two slips with a comment aren't caught. `critical: "Kernel panic"  # or "oops"` begins and ends with
 a quote, so it's one long phrase that never matches. In `critical: # to do`, the comment is the
 phrase.

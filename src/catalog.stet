@@ -49,6 +49,7 @@ pub table Mistake   | message: LogLine {
   repeated_finish   | "the catalog already has a finish: line"
   finish_context    | "a benign context has to come after its phrase, with no finish: line between"
   test_context      | "a benign context has to come after its phrase, with no test between"
+  commented_phrase  | "a commented-out phrase comes before this line, so comment this line out too, or move it"
   missing_banner    | "a test has to be followed by its begin: line, and then its end: line"
   stray_banner      | "begin: and end: can only be the two entries after a test: line"
   nested_banners    | "one of this test's banners contains the other"
@@ -133,6 +134,7 @@ pub fn parse(source: Str) -> Catalog {
 
     entry = unicode.trim(line)
     if hides_a_line(entry) { fail Invalid.line(index + 1, :odd_line_break) }
+    if is_commented_phrase(entry) { parser.context_mistake = :commented_phrase }
     if entry.is_empty() or entry.starts_with("#") { continue }
     if parser.heading is some(heading) and not entry.starts_with(heading.next_label()) {
       fail Invalid.line(heading.line_number, :missing_banner)
@@ -174,6 +176,12 @@ fn hides_a_line(entry: Str) -> Bool {
   unicode.trim(entry.trim_suffix(`"`)).chars.any(char => {
     char is '\r' | '\u{b}' | '\u{c}' | '\u{85}' | '\u{2028}' | '\u{2029}'
   })
+}
+
+// The excuses below such a comment were written for it, and not for the phrase above.
+fn is_commented_phrase(entry: Str) -> Bool {
+  (_, comment) = unicode.split_prefix_where(entry, char => char == '#' or char.is_space())
+  entry.starts_with("#") and Severity.all.any(severity => comment.starts_with("{severity.name}:"))
 }
 
 fn Parser.add_entry(edit self, entry: Str, line_number: Int) {

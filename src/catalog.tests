@@ -175,6 +175,14 @@ test "during: and expect: go only where benign: may" {
   expect parse("{one_test}info: a\nfinish: b\n{entry}") fails Invalid.line(6, :finish_context)
 }
 
+test "only a comment that begins as a phrase does parts an excuse from its phrase" {
+  entry = each("benign: no a", "during: t", "expect: t")
+  expect parse("{one_test}info: a\n#info:\n# b\n{entry}") fails Invalid.line(7, :commented_phrase)
+  for comment in ["#", "# info", "# info : b", "# Info: b", "# finish: b", "# benign: info: a"] {
+    expect parse("{one_test}info: a\n{comment}\n{entry}") == parse("{one_test}info: a\n{entry}")
+  }
+}
+
 expect parse("{one_test}info: a\ntest: t\nbegin: b\nend: c") fails Invalid.line(5, :repeated_test)
 expect parse(one_test) fails Invalid.no_phrases
 
@@ -207,7 +215,8 @@ test "no phrase, severity or context is lost or changed" (first: Draft, rest: Li
     benign.retain(context => context != text)  // Such a context is refused.
     expected.push(Phrase { text, severity: draft.severity, benign })
 
-    source.add(entry_for(draft.severity.name, text, draft.is_quoted) + "\n # critical: b\n")
+    source.add("\n # critical: b\n" + entry_for(draft.severity.name, text, draft.is_quoted))
+    source.add("\n # not critical: b\n")
     for context in benign { source.add(entry_for("\tbenign", context, draft.is_quoted)) }
   }
 
