@@ -1060,6 +1060,40 @@ test "a color code doesn't hide a context or a time, or keep a log from being bl
   })
 }
 
+test "grep's colors, a code with colons and a reset don't hide a fault" with scenarios {
+  stdout = """
+    FAIL grep.log
+      critical  2027-01-06T08:00:00Z  1x  line 1  Kernel panic
+      > 1: 2027-01-06T08:00:00 Kernel panic
+
+    FAIL colon.log
+      critical  2027-01-06T08:00:00Z  1x  line 1  Kernel panic
+      > 1: 2027-01-06T08:00:00 Kernel panic
+
+    FAIL reset.log
+      critical  2027-01-06T08:00:00Z  1x  line 1  Kernel panic
+      > 1: 2027-01-06T08:00:00 Kernel panic
+
+    FAIL other.log
+      critical  2027-01-06T08:00:00Z  1x  line 1  Kernel panic
+      > 1: 2027-01-06T08:00:00 Kernel panic\u{fffd}[2K!
+
+    4 boards: 4 fail, 0 watch, 0 pass
+
+    """
+
+  check_report(
+    "critical: Kernel panic\n",
+    [
+      ("grep.log", "2027-01-06T08:00:00 \u{1b}[01;31m\u{1b}[KKernel\u{1b}[m\u{1b}[K panic\n"),
+      ("colon.log", "2027-01-06T08:00:00 \u{1b}[38:5:1mKernel\u{1b}[0;38:5:185m panic\n"),
+      ("reset.log", "2027-01-06T08:00:00 Kernel\u{1b}[m\u{1b}(\u{0}B panic\n"),
+      ("other.log", "2027-01-06T08:00:00 Kernel panic\u{1b}[2K!\n"),
+    ],
+    CommandResult { exit_code: 1, stdout },
+  )
+}
+
 test "a line is read whole, wherever a read of the file ends" with scenarios {
   with_tool(() => {
     // A log is read 4 KB at first, and then in pieces that double.
