@@ -1249,7 +1249,7 @@ fn bytes_of(piece: Piece) -> List<u8> {
     :reboot => concat(["reboot"])
     :complete => concat(["complete"])
     :nul => [0]
-    :color => concat(["\u{1b}[1;31m"])
+    :color => concat(["\u{1b}[1;38:5:1m\u{1b}[K\u{1b}(B"])
     :cr => ['\r']
     :escape => [0x1b]
     :invalid => [0xff]
@@ -1377,8 +1377,14 @@ fn with_noise(line: Str, edit rng: random.Rng) -> Text {
 fn some_noise(edit rng: random.Rng) -> Text {
   var noise = ""
   while rng.below(4) == 0 {
-    parameters = List.filled_by(rng.below(6), _ => Char("0123456789;"[rng.below(11)]))
-    code = if rng.below(3) == 0 { "\u{0}" } else { "\u{1b}[{parameters.map(c => "{c}").join("")}m" }
+    parameters = List.filled_by(rng.below(6), _ => "{Char("0123456789;:"[rng.below(12)])}")
+    code: Text = match rng.below(6) {
+      0 | 1 => "\u{0}"
+      2 => "\u{1b}[K"
+      3 => "\u{1b}(B"
+      else => "\u{1b}[{parameters.join("")}m"
+    }
+
     for char in code.chars {
       noise.add(if rng.below(8) == 0 { "\u{0}{char}" } else { "{char}" })
     }
@@ -1398,6 +1404,8 @@ const words: List<Text> = [
   "[",
   "1;3",
   "m",
+  "K",
+  "(B",
   "é".repeat(45),
 ]
 

@@ -13,15 +13,19 @@ spec fn without_nuls(bytes: [u8]) -> [u8] { bytes.filter(byte => byte != 0) }
 
 spec fn without_colors(bytes: [u8]) -> [u8] {
   first = bytes.first() else return []
-  if bytes.find('m') is some(last) and is_color_code(bytes[..last + 1]) {
+  if bytes.find_where(byte => byte is 'm' | 'K' | 'B') is some(last)
+      and is_color_code(bytes[..last + 1]) {
     without_colors(bytes[last + 1..])
   } else {
     [first] + without_colors(bytes[1..])
   }
 }
 
+// Tools print ESC[K and ESC(B along with their colors, so those count too.
 spec fn is_color_code(bytes: [u8]) -> Bool {
-  bytes is [0x1b, '[', .., 'm'] and every i in 2..bytes.size - 1 { bytes[i] is '0'..='9' | ';' }
+  bytes is [0x1b, '[', 'K'] | [0x1b, '(', 'B']
+    or (bytes is [0x1b, '[', .., 'm']
+      and every i in 2..bytes.size - 1 { bytes[i] is '0'..='9' | ';' | ':' })
 }
 
 // Noise hides nothing: wherever it's put in a line with no ESC of its own, just that line is left.
