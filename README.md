@@ -112,8 +112,9 @@ Logs have to be plain text. The common kinds of compressed and wide text are ref
 file is searched as it is, and would pass if the catalog has no `finish:` line.
 
 Every NUL is dropped from a line, and then, in one pass, every color code: ESC, `[`, any number of
-digits and semicolons, and `m`. What's left is the line for every purpose, including the evidence.
-Other escapes and unfinished codes stay, so one in the middle of a phrase hides it.
+digits, semicolons and colons, and `m`. Exactly `ESC[K` and `ESC(B` count as color codes too. What's
+left is the line for every purpose, including the evidence. Other escapes, such as `ESC[2K`, and
+unfinished codes stay, so one in the middle of a phrase hides it.
 
 A line may begin with a time, such as `[2027-01-06 08:00:00]` or `2027-01-06T08:00:00.25+01:00`. A
 time without an offset is taken as UTC, which the report is in too. A line without a time takes the

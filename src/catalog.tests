@@ -52,11 +52,19 @@ expect parse("info: a\nbenign: \"a \"").phrases[0].benign == ["a "]
 test "a text may have an escape, but not a NUL or a color code" {
   label = each("critical", "benign", "finish")
   quote = each("", `"`)
-  for dropped in ["\u{0}", "\u{1b}[m", "\u{1b}[1;31m", "\u{1b}[3\u{0}1m"] {
+  for dropped in [
+    "\u{0}",
+    "\u{1b}[m",
+    "\u{1b}[1;31m",
+    "\u{1b}[3\u{0}1m",
+    "\u{1b}[38:5:1m",
+    "\u{1b}[K",
+    "\u{1b}(B",
+  ] {
     expect parse("info: a\n{label}: {quote}a{dropped}{quote}") fails Invalid.line(2, :noisy_text)
   }
 
-  expect parse("info: a\n{label}: {quote}a\u{1b}[2J\u{1b}[31{quote}\n# \u{1b}[m") succeeds
+  expect parse("info: a\n{label}: {quote}a\u{1b}[2J\u{1b}[2K\u{1b}[31{quote}\n# \u{1b}[m") succeeds
 }
 
 test "a finish: line may come anywhere that doesn't part a context from its phrase" {

@@ -4,7 +4,7 @@ part proofs/noise
 
 const escape: u8 = 0x1b
 const beginnings = ascii_set("\u{0}\u{1b}")
-const parameters = ascii_set("0123456789;")
+const parameters = ascii_set("0123456789;:")
 
 // What's left of a line without its NULs, and then, in one pass, without its color codes.
 pub spec fn cleaned(line: [u8]) -> [u8] { without_colors(without_nuls(line)) }
@@ -106,6 +106,7 @@ fn color_code_size(bytes: [u8]) -> Int? {
     every size in 0..=bytes.size { not is_color_code(bytes[..size]) }
   }
 
+  if bytes is [0x1b, '[', 'K', ..] | [0x1b, '(', 'B', ..] { return 3 }
   if not bytes.starts_with([escape, '[']) { return none }
   last = bytes.skip(2, parameters)
   if bytes.get(last) is some('m') { last + 1 } else { none }

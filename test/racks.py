@@ -120,7 +120,7 @@ check("a storm on one line", {"one-line.log": {noisy: 500000}}, 300)
 # From here on, a log has to hold the finish text. The last line has it, after a long search.
 with open("faults", "a") as file:
     file.write("finish: Burn-in complete\n")
-colored = f" {noisy[:2]}\0{noisy[2:4]}\x1b[1;31m{noisy[4:]}\x1b[0m in\x1b[mjected {noisy}" * 500000
+colored = f" {noisy[:2]}\0{noisy[2:4]}\x1b[1;38:5:1m\x1b[K{noisy[4:]}\x1b[0m in\x1b(B\x1b[mjected {noisy}" * 500000
 unfinished_codes = "\x1b[" * 2000000 + "1;" * 2000000 + " Burn-in complet" * 500000
 write("noise.log", f"{stamp(0)}{colored}\n{unfinished_codes}\nBurn-in\0 complete")
 check("a storm of noise", {"noise.log": {noisy: 500000}}, 300)
