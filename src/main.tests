@@ -283,6 +283,19 @@ test "a slip in the catalog doesn't silently switch a phrase off" with scenarios
   check_refusal(source, message)
 }
 
+test "a slip in quoting doesn't switch a phrase off" with scenarios {
+  (source, number) = each(
+    ("warning: Link is Down\ncritical: \"Kernel panic\n", 2),
+    (`critical: Kernel panic"`, 1),
+    (`critical: "Kernel panic"# why`, 1),
+    ("critical: 'Kernel panic'", 1),
+    ("critical: “Kernel panic”", 1),
+    ("critical: Kernel panic\n\nfinish: “Burn-in complete”\n", 3),
+  )
+
+  check_refusal(source, "line {number}: put the whole text in straight double quotes")
+}
+
 const injection = "test: ECC injection\n  begin: EINJ start\n  end: EINJ done\n"
 
 // Expects the report on these logs, which have a name and contents each.
