@@ -327,3 +327,51 @@ test "commenting out a phrase is the same as deleting it, unless it leaves an ex
     }
   }
 }
+
+// A catalog that uses every label, with each line's text.
+const labeled: List<(Text, Text)> = [
+  ("critical", "a b"),
+  ("benign", "no a b"),
+  ("during", "t u"),
+  ("warning", "c d"),
+  ("expect", "t u"),
+  ("info", "e f"),
+  ("test", "t u"),
+  ("begin", "go on"),
+  ("end", "all over"),
+  ("finish", "all done"),
+]
+
+// Returns that catalog, with one of its texts written another way.
+fn rewritten(at: Int, written: Str) -> Text {
+  var lines = labeled.map(((label, text)) => "{label}: {text}")
+  lines[at] = "{labeled[at].0}: {written}"
+  lines.join("\n")
+}
+
+fn refusal_of(source: Str) -> Text {
+  _ = parse(source) catch e { return e.message() }
+  "accepted"
+}
+
+const quotation_marks: List<Text> = [`"`, "'", "“", "”", "‘", "’"]
+
+test "however a text is quoted, it's read as the words inside or else refused" {
+  at = each(0..labeled.size)
+  text = labeled[at].1
+  var attempts: List<Text> = ["{text}\"", "\"{text}\"\"."]
+  for opening in quotation_marks {
+    for closing in quotation_marks + [""] {
+      for rest in ["", ".", "# why", " # why"] { attempts.push("{opening}{text}{closing}{rest}") }
+    }
+  }
+
+  for written in attempts {
+    source = rewritten(at, written)
+    if written == "\"{text}\"" {
+      expect parse(source) == parse(rewritten(at, text))
+    } else {
+      expect refusal_of(source).starts_with("line {at + 1}: put the whole text in straight double")
+    }
+  }
+}
