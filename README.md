@@ -57,6 +57,10 @@ Each phrase is `critical`, `warning` or `info`, and is followed by its benign co
 any. A context is a longer piece of the same log line, so it has to contain its phrase and more.
 Both are matched exactly as written, including case. Quotes keep the spaces at the ends of a text.
 
+A text is quoted when it's between two straight double quotes. Any other text is refused if it
+begins with one of `" ' “ ” ‘ ’`, or has an odd number of `"`. So `can't mount "sdb"` needs no
+quotes, and `"sda" failed` is written `""sda" failed"`.
+
 A comment needs a line of its own. A text with a `#` after a space is refused unless it's quoted, as
 in `"CPU #3 stuck"`, though `#GP fault` and `Oops [#1]` need no quotes. A text that holds a NUL or a
 color code is refused too, since those are dropped from logs.

@@ -40,6 +40,7 @@ pub table Mistake   | message: LogLine {
   odd_line_break    | "each line has to end with LF or CR LF"
   unknown_label     | "expected critical:, warning:, info:, benign:, during:, expect:, test: or finish:, and then some text"
   no_text           | "there's no text after the colon"
+  stray_quote       | "put the whole text in straight double quotes, and any comment on a line of its own"
   trailing_comment  | "move the comment to a line of its own, or quote the text if the # is part of it"
   noisy_text        | "this text has a NUL or a color code, and those are dropped from logs"
   repeated_phrase   | "this phrase is already in the catalog"
@@ -252,6 +253,7 @@ fn Parser.add_finish(edit self, written: Str) {
 fn read_text(written: Str) -> Str {
   trimmed = unicode.trim(written)
   quoted = between_quotes(trimmed)
+  if quoted is none and has_stray_quote(trimmed) { fail Mistake.stray_quote }
   if quoted is none and has_comment(trimmed) { fail Mistake.trailing_comment }
 
   text = quoted else trimmed
@@ -261,6 +263,10 @@ fn read_text(written: Str) -> Str {
 }
 
 fn between_quotes(text: Str) -> Str? { (try text.strip_prefix(`"`)).strip_suffix(`"`) }
+
+fn has_stray_quote(text: Str) -> Bool {
+  text.chars.first() is some('"' | '\'' | '“' | '”' | '‘' | '’') or text.count(`"`) % 2 == 1
+}
 
 fn has_comment(text: Str) -> Bool {
   chars = text.char_list()

@@ -32,8 +32,15 @@ test "only quotes keep the spaces around a text, of whatever kind" {
 
 expect parse(`info: " CE "`).phrases[0].text == " CE "
 expect parse(`info: ""quoted""`).phrases[0].text == `"quoted"`
-expect parse(`info: "sda" is gone`).phrases[0].text == `"sda" is gone`
-expect parse(`info: "`).phrases[0].text == `"`
+expect parse(`info: ""sda" is gone"`).phrases[0].text == `"sda" is gone`
+expect parse(`info: """`).phrases[0].text == `"`
+expect parse(`info: can't mount "sdb"`).phrases[0].text == `can't mount "sdb"`
+expect parse(`info: "sda" is gone`) fails Invalid.line(1, :stray_quote)
+expect parse(`info: "`) fails Invalid.line(1, :stray_quote)
+
+// README.md warns of these two slips.
+expect parse(`info: "a"  # or "b"`).phrases[0].text == `a"  # or "b`
+expect parse("info: # to do").phrases[0].text == "# to do"
 
 expect parse("ECC error") fails Invalid.line(1, :unknown_label)
 expect parse("# a\n\nfatal: ECC error") fails Invalid.line(3, :unknown_label)
@@ -201,6 +208,8 @@ table Mark | text: Str {
   colon    | ":"
   hash     | "#"
   quote    | `"`
+  single   | "'"
+  curly    | "“"
   space    | " "
 }
 
@@ -210,8 +219,10 @@ data Draft { severity: Severity, marks: Marks, around: List<(Marks, Marks)>, is_
 fn spelled(marks: [Mark]) -> Text { marks.map(mark => mark.text).join("") }
 
 fn entry_for(label: Str, text: Str, is_quoted: Bool) -> Text {
-  needs_quotes =
-    text != text.trim() or text.contains(" #") or (text.starts_with(`"`) and text.ends_with(`"`))
+  needs_quotes = text != text.trim()
+    or text.contains(" #")
+    or quotation_marks.any(mark => text.starts_with(mark))
+    or text.count(`"`) % 2 == 1
   if is_quoted or needs_quotes { "{label}: \"{text}\"\n" } else { "{label}:{text} \r\n" }
 }
 
