@@ -296,6 +296,39 @@ test "a slip in quoting doesn't switch a phrase off" with scenarios {
   check_refusal(source, "line {number}: put the whole text in straight double quotes")
 }
 
+test "an invisible character doesn't switch a phrase off" with scenarios {
+  (source, code) = each(
+    ("critical: \"Kernel\u{a0}panic\u{200b}\"\n", "U+00A0"),
+    ("critical: Ker\u{ad}nel panic\n", "U+00AD"),
+    ("critical: Kernel panic\u{200b}\n", "U+200B"),
+  )
+
+  check_refusal(source, "line 1: this text has {code},")
+}
+
+test "a text may have quotes in it, and odd spaces around it" with scenarios {
+  source = """
+    \u{feff}# pasted\u{a0}from a wiki
+    critical: ""sda" failed"
+    warning: can't mount "sdb"\u{a0}
+
+    """
+
+  stdout = """
+    FAIL a.log
+      critical  2027-01-06T08:00:00Z  1x  line 2  "sda" failed
+      warning   2027-01-06T08:00:00Z  1x  line 1  can't mount "sdb"
+      > 2: "sda" failed
+      > 1: 2027-01-06T08:00:00 can't mount "sdb"
+
+    1 board: 1 fail, 0 watch, 0 pass
+
+    """
+
+  log = "2027-01-06T08:00:00 can't mount \"sdb\"\n\"sda\" failed\n"
+  check_report(source, [("a.log", log)], CommandResult { exit_code: 1, stdout })
+}
+
 const injection = "test: ECC injection\n  begin: EINJ start\n  end: EINJ done\n"
 
 // Expects the report on these logs, which have a name and contents each.
