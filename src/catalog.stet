@@ -83,6 +83,23 @@ spec fn is_switched_on(phrase: Phrase) -> Bool {
     and every context in phrase.benign { noise.cleaned(context) == context }
 }
 
+// A text that's pasted from a web page or a document can hold characters that no console prints.
+spec fn is_as_it_looks(text: Str) -> Bool {
+  every char in text.char_list() {
+    char == ' ' or unicode.category(char) is not :format | :space_separator
+  }
+}
+
+spec fn are_as_they_look(phrases: [Phrase], tests: [Test], finish_text: Text?) -> Bool {
+  (every phrase in phrases {
+    is_as_it_looks(phrase.text) and every context in phrase.benign { is_as_it_looks(context) }
+  })
+    and (every listed in tests {
+      is_as_it_looks(listed.name) and is_as_it_looks(listed.begin) and is_as_it_looks(listed.end)
+    })
+    and if finish_text is some(text) { is_as_it_looks(text) }
+}
+
 // What's checked as each entry is read, and is enough to keep its phrase switched on.
 spec fn has_no_slip(phrase: Phrase) -> Bool {
   not phrase.text.is_empty()
@@ -125,6 +142,10 @@ pub fn parse(source: Str) -> Catalog {
   // Any line would hold an empty text, so a hung board would pass.
   claim if succeeds and result.finish_text is some(text) {
     not text.is_empty() and noise.cleaned(text) == text
+  }
+
+  claim if succeeds {
+    are_as_they_look(result.phrases, result.tests, result.finish_text)
   }
 
   var parser = Parser {}

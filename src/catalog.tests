@@ -386,3 +386,37 @@ test "however a text is quoted, it's read as the words inside or else refused" {
     }
   }
 }
+
+// Returns the characters in one of Unicode's general categories.
+fn chars_in(category: Str) -> List<Char> {
+  var chars = List<Char>()
+  for ends in (unicode.category_ranges(category) else panic("it's a category")).chunks(2) {
+    for code in ends[0]..=ends[1] {
+      chars.push(Char.of(u32(code)) else panic("it's a character"))
+    }
+  }
+
+  chars
+}
+
+test "a text with any format character or odd space is refused, and the first is named" {
+  at = each(0..labeled.size)
+  text = labeled[at].1
+  for char in chars_in("Cf") + chars_in("Zs") {
+    if char == ' ' { continue }
+    message = "line {at + 1}: this text has U+{Int(char).hex(4).upper_ascii()},"
+    for written in ["{text}{char}.\u{2060}", "\"{char}{text}\"", "\"{text}{char}\""] {
+      expect refusal_of(rewritten(at, written)).starts_with(message)
+    }
+  }
+}
+
+test "a format character isn't dropped from a text's ends, as a space is" {
+  written = each("\u{200b}a", "a\u{200b}", "\"a\"\u{200b}", "\u{a0}a\u{200b}\u{a0}")
+  expect refusal_of("info: {written}").starts_with("line 1: this text has U+200B,")
+}
+
+test "a text may have a tab or any script, and a comment may have any character" {
+  text = "a\tb °C e\u{301} 内存"
+  expect parse("#\u{feff}\u{ad}\u{a0}.\ninfo: {text}").phrases[0].text == text
+}
