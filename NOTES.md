@@ -71,8 +71,10 @@
   context nor a run ever hides a banner or the finish text.
 - A test's banners may overlap each other in the log, so one match can be in two of its runs. It
   then meets `expect:` for both, and is excused once.
-- Spaces of any kind, such as no-break spaces, are dropped from the ends of an unquoted text. One
-  just before a `#` in what's left gets the catalog refused.
+- Spaces of any kind, such as no-break spaces, are dropped from the ends of an unquoted text, and
+  from around a quoted one, before it's checked. A format character isn't.
+- A text with several mistakes is refused for an invisible character first, then for a slip in
+  quoting, and then for a comment after it.
 - The spaces before a commented-out phrase's label may be of any kind too, including tabs.
 - The window has to be longer than zero.
 - An option that's given twice is refused, so there's only ever one catalog.

@@ -65,6 +65,10 @@ A comment needs a line of its own. A text with a `#` after a space is refused un
 in `"CPU #3 stuck"`, though `#GP fault` and `Oops [#1]` need no quotes. A text that holds a NUL or a
 color code is refused too, since those are dropped from logs.
 
+So is a text, quoted or not, that holds a format character (Unicode's category Cf), such as a soft
+hyphen or a zero-width space, or a space of category Zs other than the plain one, such as a no-break
+space. The message names the first, as in `U+00A0`. Tabs are allowed, and comments may hold these.
+
 To comment out a phrase, comment out its `benign:`, `during:` and `expect:` lines too. One of those
 is refused if a commented-out phrase lies between it and its phrase. That's a comment that begins
 with `critical:`, `warning:` or `info:`, after any mix of `#`s and spaces.
@@ -161,6 +165,8 @@ Proved:
   `benign:` context, a NUL or a color code: a line that has just the phrase counts as a fault unless
   a run holds it. Its finish text isn't empty, and neither that nor a `benign:` context holds
   anything that's dropped from logs.
+- No phrase, context, test name, banner or finish text of an accepted catalog holds a character that
+  the unicode library puts in category Cf, or in Zs apart from the plain space.
 
 Where the proofs stop:
 - What they say of a log's matches supposes that the multi_search library, as the tool sets it up

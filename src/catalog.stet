@@ -59,11 +59,21 @@ pub table Mistake   | message: LogLine {
   test_named_twice  | "this phrase already names this test"
 }
 
-pub type Invalid = line(number: Int, mistake: Mistake) | no_phrases
+// A mistake whose message has to name a character.
+type Invisible { char: Char }
+
+pub type Invalid =
+  | line(number: Int, mistake: Mistake)
+  | invisible(number: Int, char: Char)
+  | no_phrases
 
 pub fn Invalid.message(self) -> Text {
   match self {
     :line(number, mistake) => "line {number}: {mistake.message}"
+    :invisible(number, char) => {
+      code = Int(char).hex(4).upper_ascii()
+      "line {number}: this text has U+{code}, which is invisible or looks like a space, so retype it"
+    }
     :no_phrases => "the catalog has no phrases"
   }
 }
@@ -153,6 +163,10 @@ pub fn parse(source: Str) -> Catalog {
     // Each entry is checked as it's added, so the claims hold of every phrase so far.
     invariant is_well_formed(parser.phrases)
     invariant every phrase in parser.phrases { has_no_slip(phrase) }
+    invariant are_as_they_look(parser.phrases, parser.tests, parser.finish_text)
+    invariant if parser.heading is some(heading) {
+      is_as_it_looks(heading.name) and if heading.begin is some(begin) { is_as_it_looks(begin) }
+    }
 
     entry = unicode.trim(line)
     if hides_a_line(entry) { fail Invalid.line(index + 1, :odd_line_break) }
@@ -162,7 +176,12 @@ pub fn parse(source: Str) -> Catalog {
       fail Invalid.line(heading.line_number, :missing_banner)
     }
 
-    parser.add_entry(entry, index + 1) catch mistake { fail Invalid.line(index + 1, mistake) }
+    parser.add_entry(entry, index + 1) catch e {
+      match e {
+        Mistake(mistake) => fail Invalid.line(index + 1, mistake)
+        Invisible(found) => fail Invalid.invisible(index + 1, found.char)
+      }
+    }
   }
 
   if parser.heading is some(heading) { fail Invalid.line(heading.line_number, :missing_banner) }
@@ -272,18 +291,26 @@ fn Parser.add_finish(edit self, written: Str) {
 
 // Reads what follows a label's colon. Quotes keep the spaces at a text's ends, and any # in it.
 fn read_text(written: Str) -> Str {
+  claim if succeeds { is_as_it_looks(result) }
+
   trimmed = unicode.trim(written)
   quoted = between_quotes(trimmed)
+  text = quoted else trimmed
+
+  // This comes first, since a quote with such a character beside it only looks right.
+  if text.char_list().first_where(is_invisible) is some(char) { fail Invisible { char } }
   if quoted is none and has_stray_quote(trimmed) { fail Mistake.stray_quote }
   if quoted is none and has_comment(trimmed) { fail Mistake.trailing_comment }
-
-  text = quoted else trimmed
   if text.is_empty() { fail Mistake.no_text }
   if noise.clean(text) != text.bytes { fail Mistake.noisy_text }
   text
 }
 
 fn between_quotes(text: Str) -> Str? { (try text.strip_prefix(`"`)).strip_suffix(`"`) }
+
+fn is_invisible(char: Char) -> Bool {
+  char != ' ' and unicode.category(char) is :format | :space_separator
+}
 
 fn has_stray_quote(text: Str) -> Bool {
   text.chars.first() is some('"' | '\'' | '“' | '”' | '‘' | '’') or text.count(`"`) % 2 == 1

@@ -24,10 +24,11 @@ test "reads a file that was saved on Windows" {
   expect parse("\u{feff}info: a\r\ninfo: b\r\n").phrases.map(phrase => phrase.text) == ["a", "b"]
 }
 
-test "only quotes keep the spaces around a text, of whatever kind" {
+test "spaces of any kind are dropped from around a text, and only plain ones may be quoted" {
   space = each("\u{a0}", "\u{2009}", "\u{3000}")
   expect parse("critical:{space}ECC error{space}").phrases[0].text == "ECC error"
-  expect parse("{space}critical: \"ECC{space}\"{space}").phrases[0].text == "ECC{space}"
+  expect parse("{space}critical: \"ECC \"{space}").phrases[0].text == "ECC "
+  expect parse("critical: \"ECC{space}\"") fails Invalid.invisible(1, _)
 }
 
 expect parse(`info: " CE "`).phrases[0].text == " CE "
@@ -287,7 +288,11 @@ test "a comment never becomes part of a text" (words: Marks, remark: Marks) {
   for space in spaces.chars {
     // The period is there because a text that begins and ends with a quote is a quoted text.
     source = "warning: a\n{label}: {text}{space}#{spelled(remark)}."
-    expect parse(source) fails Invalid.line(2, _)
+    if space is ' ' | '\t' {
+      expect parse(source) fails Invalid.line(2, _)
+    } else {
+      expect parse(source) fails Invalid.invisible(2, char) and char == space
+    }
   }
 }
 
