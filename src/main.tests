@@ -174,6 +174,50 @@ test "a blank log's findings are reported" with scenarios {
   })
 }
 
+test "a dead board's noise doesn't pass" with scenarios {
+  stdout = """
+    WATCH dead.log
+      note: the log is blank
+
+    PASS alive.log
+      note: no timestamps, so all repeats collapse
+
+    2 boards: 0 fail, 1 watch, 1 pass
+
+    """
+
+  with_tool(() => {
+    write_file("faults", "critical: Kernel panic\n")
+    write_file(
+      "dead.log",
+      each(concat([[0xff]]), concat(["\u{0}\u{feff}\u{7f}\u{ff}\u{1b}[K\r\n"])),
+    )
+    write_file("alive.log", "\u{ff}~\n")
+    expect run_command("-c faults dead.log alive.log") == CommandResult { stdout }
+  })
+}
+
+test "a log that's wholly in another script is blank, and keeps its findings" with scenarios {
+  stdout = """
+    FAIL a.log
+      note: the log is blank
+      critical  -  1x  line 1  内存错误
+      > 1: 内存错误
+
+    WATCH b.log
+      note: the log is blank
+
+    2 boards: 1 fail, 1 watch, 0 pass
+
+    """
+
+  check_report(
+    "critical: 内存错误\nfinish: 完成",
+    [("a.log", "内存错误\n完成\n"), ("b.log", "完成\n")],
+    CommandResult { exit_code: 1, stdout },
+  )
+}
+
 test "a board that hangs doesn't pass, if the catalog says how burn-in ends" with scenarios {
   stdout = """
     FAIL dead.log
