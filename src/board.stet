@@ -50,9 +50,9 @@ spec fn count_in(lines: [List<u8>], phrase: Phrase) -> Int {
   lines.sum(line => matcher.unexcused_starts(phrase, line).size)
 }
 
-spec fn are_blank(lines: [List<u8>]) -> Bool {
+pub spec fn are_blank(lines: [List<u8>]) -> Bool {
   every line in lines {
-    every byte in line { byte <= ' ' }
+    every byte in line { byte is not '!'..='~' }
   }
 }
 
@@ -306,6 +306,11 @@ pub proof fn no_pass_without_finishing(log: Board, lines: [List<u8>], search: Ma
   claim if log.verdict(search.phrases) == :passed and search.finish_text is some(text) {
     any line in lines { line.contains(text) }
   }
+}
+
+pub proof fn no_pass_when_blank(log: Board, lines: [List<u8>], search: Matcher) {
+  require log.accounts_for(lines, search), are_blank(lines)
+  claim log.verdict(search.phrases) != :passed
 }
 
 spec fn is_in(lines: [List<u8>], search: Matcher, id: PhraseId) -> Bool {

@@ -19,6 +19,28 @@ spec fn clean_lines(bytes: [u8]) -> [List<u8>] {
   bytes.line_list().map(line => noise.cleaned(line))
 }
 
+// A dead board isn't shipped, whatever noise its console picked up and whatever the catalog says.
+pub proof fn no_pass_without_visible_text(log: Board, contents: [u8], search: Matcher) {
+  require log.accounts_for(lines_of(contents), search)
+  claim if every byte in contents { byte is not '!'..='~' } {
+    log.verdict(search.phrases) != :passed
+  }
+
+  if every byte in contents { byte is not '!'..='~' } {
+    lines_stay_blank(contents.strip_prefix(byte_order_mark) else contents)
+    board.no_pass_when_blank(log, lines_of(contents), search)
+  }
+}
+
+proof fn lines_stay_blank(bytes: [u8]) {
+  require every byte in bytes { byte is not '!'..='~' }
+  claim board.are_blank(clean_lines(bytes))
+  decreases bytes.size
+
+  end = bytes.find_or_end('\n')
+  if end < bytes.size { lines_stay_blank(bytes[end + 1..]) }
+}
+
 pub fn scan_log(file: cli.File, search: Matcher, window: Window) -> Board {
   claim if succeeds { findings.are_spaced(result.findings, window) }
   claim if succeeds { io.Reader.fill never failed }

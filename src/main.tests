@@ -197,6 +197,21 @@ test "a dead board's noise doesn't pass" with scenarios {
   })
 }
 
+test "just the visible ASCII characters keep a log from being blank" with scenarios {
+  with_tool(() => {
+    for code in 0..256 {
+      write_file("odd", concat([[0xff], "\n\u{1b}(B", [u8(code)], "\u{1b}[m\n"]))
+      heading = if 33 <= code <= 126 {
+        "PASS odd\n"
+      } else {
+        "WATCH odd\n  note: the log is blank\n"
+      }
+
+      expect run_command("-c faults odd").stdout.starts_with(heading)
+    }
+  })
+}
+
 test "a log that's wholly in another script is blank, and keeps its findings" with scenarios {
   stdout = """
     FAIL a.log
@@ -1386,7 +1401,9 @@ fn model_findings(lines: [Line], fault: Piece, window: Int) -> List<ModelFinding
 fn model_board(lines: [Line], window: Int, finish: Piece?) -> (Text, List<Text>) {
   has_times = lines.any(line => line.second is not none)
   is_blank = not has_times
-    and lines.all(line => line.pieces.all(piece => piece is :nul | :color | :cr | :escape))
+    and lines.all(
+      line => line.pieces.all(piece => piece is :nul | :color | :cr | :escape | :invalid)
+    )
   is_unfinished = finish is some(piece) and not lines.any(line => line.pieces.has(piece))
 
   var rows = List<Text>()

@@ -12,6 +12,8 @@ pub spec fn cleaned(line: [u8]) -> [u8] { without_colors(without_nuls(line)) }
 spec fn without_nuls(bytes: [u8]) -> [u8] { bytes.filter(byte => byte != 0) }
 
 spec fn without_colors(bytes: [u8]) -> [u8] {
+  claim every byte in result { bytes.has(byte) }
+
   first = bytes.first() else return []
   if bytes.find_where(byte => byte is 'm' | 'K' | 'B') is some(last)
       and is_color_code(bytes[..last + 1]) {
