@@ -26,6 +26,7 @@
 12. How repeats collapse never changes a board's verdict.
 13. Commenting out one phrase's line either gets the catalog refused, or leaves every other phrase
     with just the excuses that it had.
+14. A log with no visible ASCII character never passes.
 
 ## Other rules
 - A board is named by its log's path as it was given. A path that's given twice is read once, but
@@ -50,9 +51,6 @@
   byte-order mark, mostly ASCII characters, and an ASCII word of four characters.
 - A log that's still growing is read as far as it went when it was opened, even if that's in the
   middle of a line. One that's cut short while it's being read counts as unread.
-- A log is blank if it has only spaces and the control characters below them, after any UTF-8
-  byte-order mark and apart from color codes. If a phrase matches those, its findings are still
-  reported.
 - An offset that no clock has, such as `+99:99`, is ignored, so its time is taken as UTC. A time
   that an offset moves out of the years 0 to 9999 counts as the nearest one in them.
 - A time whose seconds are 60, as in a leap second, counts as the start of the next minute.

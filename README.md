@@ -117,12 +117,17 @@ does, and changes no verdict. A test that never begins gets no note, so its boar
 
 ## The logs
 Logs have to be plain text. The common kinds of compressed and wide text are refused, but any other
-file is searched as it is, and would pass if the catalog has no `finish:` line.
+file is searched as it is, and can pass if the catalog has no `finish:` line.
 
 Every NUL is dropped from a line, and then, in one pass, every color code: ESC, `[`, any number of
 digits, semicolons and colons, and `m`. Exactly `ESC[K` and `ESC(B` count as color codes too. What's
 left is the line for every purpose, including the evidence. Other escapes, such as `ESC[2K`, and
 unfinished codes stay, so one in the middle of a phrase hides it.
+
+A log is **blank** if, apart from color codes, it has no visible ASCII character, `!` to `~`. It
+can't pass, and any findings are still reported. This has two limits. A log that's wholly in another
+script is called blank. And noise that has even one such character isn't, so only a `finish:` line
+catches that.
 
 A line may begin with a time, such as `[2027-01-06 08:00:00]` or `2027-01-06T08:00:00.25+01:00`. A
 time without an offset is taken as UTC, which the report is in too. A line without a time takes the
@@ -151,6 +156,8 @@ Proved:
   that isn't ignored. It passes exactly when its log isn't blank, all its findings are `info`, no
   begin is broken, no run is a miss, and one of its lines holds the finish text, if the catalog has
   one.
+- A log is blank exactly when it has no visible ASCII character apart from color codes, and a file
+  with no such character at all never passes.
 - A log gets no verdict if a read of it fails, or if it's recognized as compressed, UTF-16 or
   UTF-32. Each log that's named is in the report once, whatever happened to the others.
 - Every log is judged by all the phrases, the tests and the finish text that were read from the

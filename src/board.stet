@@ -11,6 +11,8 @@ import ./stamps
 
 part proofs/board
 
+const visible = ascii_set_where(byte => byte is '!'..='~')
+
 pub table Verdict | label: Str {
   failed          | "FAIL"
   watched         | "WATCH"
@@ -109,7 +111,7 @@ pub fn Scan.add_line(edit self, search: Matcher, line: [u8]) {
   claim if (old self).accounts_for_its_lines(search) { @accounts_for_its_lines(search) }
 
   @line_count += 1
-  if @is_blank { @is_blank = line.all(byte => byte <= ' ') }
+  if @is_blank { @is_blank = line.find_in(visible) is none }
   if not @has_finish_text and search.finish_text is some(text) {
     @has_finish_text = line.contains(text)
   }

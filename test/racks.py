@@ -117,6 +117,10 @@ check_one_row("a storm all day", "day.log", 4320, "2027-01-06T00:00:00", "2027-0
 write("one-line.log", stamp(0) + f" {noisy} injected {noisy}" * 500000)
 check("a storm on one line", {"one-line.log": {noisy: 500000}}, 300)
 
+with open("dead.log", "wb") as file:
+    file.write(b"\xff\xfe\x80\x1b[K\x7f" * 2000000 + b"\xff\r\n" * 2000000)
+assert triage("a dead board", ["dead.log"], 300, ["the log is blank"]) == (0, {"dead.log": ("WATCH", [])})
+
 # From here on, a log has to hold the finish text. The last line has it, after a long search.
 with open("faults", "a") as file:
     file.write("finish: Burn-in complete\n")
