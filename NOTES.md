@@ -1,10 +1,7 @@
 # Notes
 
 ## Open questions
-- When the clock jumps back, a match can be a window or more from the one before it, and yet less
-  than a window from the start of an earlier finding. With a window of 5m, that's the last of 08:00,
-  09:00 and 08:01. The ticket on storms has it start a new finding, but rule 2, from SPEC.md, forbids
-  that. Rule 2 is kept, so the match joins the earlier finding. Should rule 2 give way instead?
+None.
 
 ## Rules that must always hold
 1. A fault match is ignored exactly when it lies wholly inside a match of one of its own benign
