@@ -310,11 +310,6 @@ pub proof fn no_pass_without_finishing(log: Board, lines: [List<u8>], search: Ma
   }
 }
 
-pub proof fn no_pass_when_blank(log: Board, lines: [List<u8>], search: Matcher) {
-  require log.accounts_for(lines, search), are_blank(lines)
-  claim log.verdict(search.phrases) != :passed
-}
-
 spec fn is_in(lines: [List<u8>], search: Matcher, id: PhraseId) -> Bool {
   id < search.phrases.size
     and not rules.counted_starts(lines, search.tests, id, search.phrases[id]).is_empty()

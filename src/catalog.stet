@@ -93,7 +93,7 @@ spec fn is_switched_on(phrase: Phrase) -> Bool {
     and every context in phrase.benign { noise.cleaned(context) == context }
 }
 
-// A text that's pasted from a web page or a document can hold characters that no console prints.
+// A text that's pasted from a document can look like a log's words, and yet not match them.
 spec fn is_as_it_looks(text: Str) -> Bool {
   every char in text.char_list() {
     char == ' ' or unicode.category(char) is not :format | :space_separator

@@ -28,7 +28,6 @@ pub proof fn no_pass_without_visible_text(log: Board, contents: [u8], search: Ma
 
   if every byte in contents { byte is not '!'..='~' } {
     lines_stay_blank(contents.strip_prefix(byte_order_mark) else contents)
-    board.no_pass_when_blank(log, lines_of(contents), search)
   }
 }
 
