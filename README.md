@@ -59,7 +59,8 @@ Both are matched exactly as written, including case. Quotes keep the spaces at t
 
 A text is quoted when it's between two straight double quotes. Any other text is refused if it
 begins with one of `" ' “ ” ‘ ’`, or has an odd number of `"`. So `can't mount "sdb"` needs no
-quotes, and `"sda" failed` is written `""sda" failed"`.
+quotes, and `"sda" failed` is written `""sda" failed"`. A single or curly quote that isn't at the
+start is part of the text, even in `Kernel panic”`.
 
 A comment needs a line of its own. A text with a `#` after a space is refused unless it's quoted, as
 in `"CPU #3 stuck"`, though `#GP fault` and `Oops [#1]` need no quotes. A text that holds a NUL or a
@@ -190,7 +191,8 @@ Where the proofs stop:
 
 Also only tested:
 - Reading the options and the catalog as they're written, including tests and the `finish:` line,
-  and refusing a comment after a text, a misplaced line or a mistake in a test.
+  and refusing a comment after a text, a slip in quoting, a misplaced line or a mistake in a test.
+- That commenting out a phrase never gives its excuses to another.
 - Reading the timestamps, giving each match its time, and choosing which earlier finding a match
   joins after the clock jumps back.
 - Recognizing a log that isn't plain text.
