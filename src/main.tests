@@ -3,13 +3,7 @@ import codec
 import random
 import sim
 import server/scenarios { CommandResult, main_host, run_command, start_command, write_file }
-
-const faults = """
-  critical: ECC error
-    benign: injected ECC error
-  warning: link down
-  info: reboot
-  """
+import ./command { check_refusal, faults, injection, triage, with_files }
 
 const bad_log = """
   2027-01-06 08:00:00 link down
@@ -20,10 +14,8 @@ const bad_log = """
   """
 
 fn with_tool(scene: fn()) {
-  scenarios.run(
-    main,
-    autostart: false,
-    files: [
+  with_files(
+    [
       ("faults", faults),
       ("bad", bad_log),
       ("good", "2027-01-06 08:00:00 injected ECC error\n"),
@@ -226,11 +218,11 @@ test "a log that's wholly in another script is blank, and keeps its findings" wi
 
     """
 
-  check_report(
-    "critical: 内存错误\nfinish: 完成",
-    [("a.log", "内存错误\n完成\n"), ("b.log", "完成\n")],
-    CommandResult { exit_code: 1, stdout },
-  )
+  run = triage("critical: 内存错误\nfinish: 完成", [
+    ("a.log", "内存错误\n完成\n"),
+    ("b.log", "完成\n"),
+  ])
+  expect run == CommandResult { exit_code: 1, stdout }
 }
 
 test "a board that hangs doesn't pass, if the catalog says how burn-in ends" with scenarios {
@@ -311,21 +303,10 @@ test "only the whole finish text, on one line, finishes a burn-in" with scenario
   })
 }
 
-// Expects the catalog to be refused, with a message that begins as given.
-fn check_refusal(source: Str, message: Str) {
-  with_tool(() => {
-    write_file("faults", source)
-    write_file("a.log", "[2027-01-06 08:00:00] Kernel panic - not syncing\n")
-    run = run_command("-c faults a.log")
-    expect run.exit_code == 2 and run.stdout == ""
-    expect run.stderr.starts_with("triage: faults: {message}")
-  })
-}
-
 test "a context can't follow the finish: line" with scenarios {
   check_refusal(
     "critical: Kernel panic\nfinish: Burn-in complete\n  benign: no Kernel panic\n",
-    "line 3: a benign context has to come after its phrase",
+    "line 3: a benign context has to come after its phrase, with no finish: line between",
   )
 }
 
@@ -333,10 +314,16 @@ test "a slip in the catalog doesn't silently switch a phrase off" with scenarios
   (source, message) = each(
     (
       "warning: Link is Down\ncritical: Kernel panic  # always fatal\n",
-      "line 2: move the comment to a line of its own, or quote the text",
+      "line 2: move the comment to a line of its own, or quote the text if the # is part of it",
     ),
-    ("critical: Kernel panic\n  benign: Kernel panic\n", "line 2: this context is the same"),
-    ("# Boot\nwarning: Link is Down\ncritical: \u{1b}[31mFAILED\n", "line 3: this text has a NUL"),
+    (
+      "critical: Kernel panic\n  benign: Kernel panic\n",
+      "line 2: this context is the same as its phrase, so it would excuse every match",
+    ),
+    (
+      "# Boot\nwarning: Link is Down\ncritical: \u{1b}[31mFAILED\n",
+      "line 3: this text has a NUL or a color code, and those are dropped from logs",
+    ),
   )
 
   check_refusal(source, message)
@@ -352,7 +339,10 @@ test "a slip in quoting doesn't switch a phrase off" with scenarios {
     ("critical: Kernel panic\n\nfinish: “Burn-in complete”\n", 3),
   )
 
-  check_refusal(source, "line {number}: put the whole text in straight double quotes")
+  check_refusal(
+    source,
+    "line {number}: put the whole text in straight double quotes, and any comment on a line of its own",
+  )
 }
 
 test "an invisible character doesn't switch a phrase off" with scenarios {
@@ -362,7 +352,10 @@ test "an invisible character doesn't switch a phrase off" with scenarios {
     ("critical: Kernel panic\u{200b}\n", "U+200B"),
   )
 
-  check_refusal(source, "line 1: this text has {code},")
+  check_refusal(
+    source,
+    "line 1: this text has {code}, which is invisible or looks like a space, so retype it",
+  )
 }
 
 test "a text may have quotes in it, and odd spaces around it" with scenarios {
@@ -385,18 +378,8 @@ test "a text may have quotes in it, and odd spaces around it" with scenarios {
     """
 
   log = "2027-01-06T08:00:00 can't mount \"sdb\"\n\"sda\" failed\n"
-  check_report(source, [("a.log", log)], CommandResult { exit_code: 1, stdout })
-}
-
-const injection = "test: ECC injection\n  begin: EINJ start\n  end: EINJ done\n"
-
-// Expects the report on these logs, which have a name and contents each.
-fn check_report(source: Str, logs: [(Text, Text)], expected: CommandResult, options: Str = "") {
-  with_tool(() => {
-    write_file("faults", source)
-    for (name, contents) in logs { write_file(name, contents) }
-    expect run_command("-c faults {options} {logs.map(log => log.0).join(" ")}") == expected
-  })
+  run = triage(source, [("a.log", log)])
+  expect run == CommandResult { exit_code: 1, stdout }
 }
 
 test "a board whose test didn't end doesn't pass" with scenarios {
@@ -413,18 +396,15 @@ test "a board whose test didn't end doesn't pass" with scenarios {
 
     """
 
-  check_report(
-    "info: a\ntest: ECC\u{1b}[2J\nbegin: go\nend: stop\nfinish: done",
-    [("a.log", "go stop\ngo\ngo stop\ngo"), ("b.log", "[2027-01-06 08:00:00] stop go done")],
-    CommandResult { stdout },
-  )
+  run = triage("info: a\ntest: ECC\u{1b}[2J\nbegin: go\nend: stop\nfinish: done", [
+    ("a.log", "go stop\ngo\ngo stop\ngo"),
+    ("b.log", "[2027-01-06 08:00:00] stop go done"),
+  ])
+  expect run == CommandResult { stdout }
 }
 
 test "a broken begin excuses nothing, and nor does a stray end" with scenarios {
-  source = """
-    test: ECC injection
-      begin: EINJ start
-      end: EINJ done
+  source = injection + """
     critical: ECC error
       expect: ECC injection
     warning: Link is Down
@@ -478,18 +458,16 @@ test "a broken begin excuses nothing, and nor does a stray end" with scenarios {
 
     """
 
-  check_report(
-    source,
-    [("restart.log", restart_log), ("hung.log", hung_log), ("stray.log", stray_log)],
-    CommandResult { exit_code: 1, stdout },
-  )
+  run = triage(source, [
+    ("restart.log", restart_log),
+    ("hung.log", hung_log),
+    ("stray.log", stray_log),
+  ])
+  expect run == CommandResult { exit_code: 1, stdout }
 }
 
 test "a run excuses just the matches that lie wholly inside it" with scenarios {
-  source = """
-    test: ECC injection
-      begin: EINJ start
-      end: EINJ done
+  source = injection + """
     critical: ECC error
       expect: ECC injection
     warning: Link is Down
@@ -530,11 +508,8 @@ test "a run excuses just the matches that lie wholly inside it" with scenarios {
 
     """
 
-  check_report(
-    source,
-    [("one-line.log", one_line_log), ("straddle.log", straddle_log)],
-    CommandResult { exit_code: 1, stdout },
-  )
+  run = triage(source, [("one-line.log", one_line_log), ("straddle.log", straddle_log)])
+  expect run == CommandResult { exit_code: 1, stdout }
 }
 
 test "runs may overlap or nest, and what they leave collapses as usual" with scenarios {
@@ -593,20 +568,13 @@ test "runs may overlap or nest, and what they leave collapses as usual" with sce
 
     """
 
-  check_report(
-    source,
-    [("overlap.log", overlap_log), ("nested.log", nested_log)],
-    CommandResult { stdout },
-    "--window 60s",
-  )
+  run = triage(source, [("overlap.log", overlap_log), ("nested.log", nested_log)], "--window 60s")
+  expect run == CommandResult { stdout }
 }
 
 test "a good board passes its injection test, and one that misses the error doesn't"
     with scenarios {
-  source = """
-    test: ECC injection
-      begin: EINJ start
-      end: EINJ done
+  source = injection + """
     critical: ECC error
       expect: ECC injection
     warning: Link is Down
@@ -671,23 +639,17 @@ test "a good board passes its injection test, and one that misses the error does
 
     """
 
-  check_report(
-    source,
-    [
-      ("good.log", good_log),
-      ("deaf.log", deaf_log),
-      ("bad.log", faulty_log),
-      ("untested.log", untested_log),
-    ],
-    CommandResult { exit_code: 1, stdout },
-  )
+  run = triage(source, [
+    ("good.log", good_log),
+    ("deaf.log", deaf_log),
+    ("bad.log", faulty_log),
+    ("untested.log", untested_log),
+  ])
+  expect run == CommandResult { exit_code: 1, stdout }
 }
 
 test "a benign match meets expect:, and the notes come in order" with scenarios {
-  source = """
-    test: ECC injection
-      begin: EINJ start
-      end: EINJ done
+  source = injection + """
     critical: ECC error
       benign: injected ECC error
       expect: ECC injection
@@ -732,7 +694,8 @@ test "a benign match meets expect:, and the notes come in order" with scenarios 
 
     """
 
-  check_report(source, [("benign.log", benign_log), ("all.log", all_log)], CommandResult { stdout })
+  run = triage(source, [("benign.log", benign_log), ("all.log", all_log)])
+  expect run == CommandResult { stdout }
 }
 
 test "a storm is one row, which says when it stopped" with scenarios {
@@ -759,7 +722,8 @@ test "a storm is one row, which says when it stopped" with scenarios {
 
     """
 
-  check_report(source, [("a.log", a_log)], CommandResult { stdout })
+  run = triage(source, [("a.log", a_log)])
+  expect run == CommandResult { stdout }
 }
 
 test "a pause of exactly a window ends a storm, and only a long storm says until" with scenarios {
@@ -783,7 +747,8 @@ test "a pause of exactly a window ends a storm, and only a long storm says until
 
     """
 
-  check_report(source, [("a.log", a_log)], CommandResult { stdout })
+  run = triage(source, [("a.log", a_log)])
+  expect run == CommandResult { stdout }
 }
 
 test "one phrase's matches don't keep another's storm going" with scenarios {
@@ -809,14 +774,12 @@ test "one phrase's matches don't keep another's storm going" with scenarios {
 
     """
 
-  check_report(source, [("a.log", a_log)], CommandResult { exit_code: 1, stdout })
+  run = triage(source, [("a.log", a_log)])
+  expect run == CommandResult { exit_code: 1, stdout }
 }
 
 test "an ignored match doesn't keep a storm going" with scenarios {
-  source = """
-    test: ECC injection
-      begin: EINJ start
-      end: EINJ done
+  source = injection + """
     warning: Corrected ECC error
       benign: simulated Corrected ECC error
       during: ECC injection
@@ -847,15 +810,13 @@ test "an ignored match doesn't keep a storm going" with scenarios {
 
     """
 
-  check_report(source, [("a.log", a_log)], CommandResult { stdout })
+  run = triage(source, [("a.log", a_log)])
+  expect run == CommandResult { stdout }
 }
 
 test "an excused match doesn't change a storm's times, but one after a broken begin does"
     with scenarios {
-  source = """
-    test: ECC injection
-      begin: EINJ start
-      end: EINJ done
+  source = injection + """
     warning: Corrected ECC error
       benign: simulated Corrected ECC error
       during: ECC injection
@@ -898,7 +859,8 @@ test "an excused match doesn't change a storm's times, but one after a broken be
 
     """
 
-  check_report(source, [("a.log", a_log), ("b.log", b_log)], CommandResult { stdout })
+  run = triage(source, [("a.log", a_log), ("b.log", b_log)])
+  expect run == CommandResult { stdout }
 }
 
 test "a storm lasts until its latest time, which a line without one may take" with scenarios {
@@ -932,12 +894,8 @@ test "a storm lasts until its latest time, which a line without one may take" wi
 
     """
 
-  check_report(
-    source,
-    [("a.log", a_log), ("b.log", b_log)],
-    CommandResult { stdout },
-    "--window 30s",
-  )
+  run = triage(source, [("a.log", a_log), ("b.log", b_log)], "--window 30s")
+  expect run == CommandResult { stdout }
 }
 
 test "findings start a window apart even if the clock jumps back between storms" with scenarios {
@@ -953,7 +911,8 @@ test "findings start a window apart even if the clock jumps back between storms"
     """
 
   log = times.map(at => "2027-01-06 {at} reboot\n").join("")
-  check_report(faults, [("a.log", log)], CommandResult { stdout })
+  run = triage(faults, [("a.log", log)])
+  expect run == CommandResult { stdout }
 }
 
 test "a mistake in a test, or in naming one, is refused with its line" with scenarios {
@@ -1008,7 +967,8 @@ test "a phrase may be commented out along with its tests, and other comments may
     """
 
   log = "2027-01-06T08:00:00 LB start\nLink is Down\nKernel panic\nECC error\nLB done\n"
-  check_report(loopback + entries, [("a.log", log)], CommandResult { exit_code: 1, stdout })
+  run = triage(loopback + entries, [("a.log", log)])
+  expect run == CommandResult { exit_code: 1, stdout }
 }
 
 test "a byte-order mark doesn't hide the first timestamp" with scenarios {
@@ -1187,16 +1147,13 @@ test "grep's colors, a code with colons and a reset don't hide a fault" with sce
 
     """
 
-  check_report(
-    "critical: Kernel panic\n",
-    [
-      ("grep.log", "2027-01-06T08:00:00 \u{1b}[01;31m\u{1b}[KKernel\u{1b}[m\u{1b}[K panic\n"),
-      ("colon.log", "2027-01-06T08:00:00 \u{1b}[38:5:1mKernel\u{1b}[0;38:5:185m panic\n"),
-      ("reset.log", "2027-01-06T08:00:00 Kernel\u{1b}[m\u{1b}(\u{0}B panic\n"),
-      ("other.log", "2027-01-06T08:00:00 Kernel panic\u{1b}[2K!\n"),
-    ],
-    CommandResult { exit_code: 1, stdout },
-  )
+  run = triage("critical: Kernel panic\n", [
+    ("grep.log", "2027-01-06T08:00:00 \u{1b}[01;31m\u{1b}[KKernel\u{1b}[m\u{1b}[K panic\n"),
+    ("colon.log", "2027-01-06T08:00:00 \u{1b}[38:5:1mKernel\u{1b}[0;38:5:185m panic\n"),
+    ("reset.log", "2027-01-06T08:00:00 Kernel\u{1b}[m\u{1b}(\u{0}B panic\n"),
+    ("other.log", "2027-01-06T08:00:00 Kernel panic\u{1b}[2K!\n"),
+  ])
+  expect run == CommandResult { exit_code: 1, stdout }
 }
 
 test "a line is read whole, wherever a read of the file ends" with scenarios {
