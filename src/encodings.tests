@@ -1,4 +1,6 @@
 import codec
+import server/scenarios
+import ./command { faults, triage }
 
 test "what a compressor writes isn't taken for plain text" {
   // What each command made of "ECC error\n", cut short after 32 bytes.
@@ -65,4 +67,25 @@ table Noise | byte: u8 {
 test "a plain log isn't refused for the noise before it" (noise: List<Noise>, run: u8) {
   head = noise.first_items(12).map(each => each.byte) + List.filled(20 * Int(run), u8(0))
   expect detect(concat([head, fault_line])) is none
+}
+
+fn check_unread(name: Str, contents: [u8], label: Str) {
+  run = triage(faults, [(name, contents)])
+  expect run.exit_code == 2 and run.stdout.starts_with("ERROR {name}\n")
+  expect run.stderr == "triage: {name}: is {label} data, so convert it to plain text\n"
+}
+
+test "a compressed log doesn't pass" with scenarios {
+  check_unread("old.gz", concat([[0x1f, 0x8b, 0x08], "rest"]), "gzip")
+}
+
+test "a faulty board doesn't pass because its log is zipped, or is UTF-16" with scenarios {
+  // Each is "ECC error", as zip and pzstd begin to write it, or in UTF-16 after a box's corner.
+  (label, hex) = each(
+    ("zip", "504b03041400080008003a6b275e00000000000000000a000000030000006f6e6573757656482d2aca2f"),
+    ("zstd", "502a4d18040000001700000028b52ffd0458510000454343206572726f720a25c409b2"),
+    ("UTF-16", "fffe0c2545004300430020006500720072006f007200"),
+  )
+
+  check_unread("odd", codec.from_hex(hex) else panic("it's hex"), label)
 }
