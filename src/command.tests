@@ -1,5 +1,5 @@
 // Helpers for the tests that run the real main on a simulated machine. Those tests are in the file
-// of the module that has their rule, after the tests of its functions.
+// of the module that has their rule, beside the tests of its functions.
 //
 // Most of them call `triage`, and compare its result with a whole report. For a bad catalog, call
 // `check_refusal`. Only use `with_files` for a test of the command line or of the machine itself.

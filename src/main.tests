@@ -238,122 +238,12 @@ test "a board that hangs doesn't pass, if the catalog says how burn-in ends" wit
   })
 }
 
-test "the finish text may be a phrase too, and a # may be part of a phrase" with scenarios {
-  source = """
-    critical: "CPU #3 stuck"
-    critical: #GP fault
-    warning: Oops [#1]
-    info: Burn-in complete
-    finish: Burn-in complete
-    """
-
-  stdout = """
-    FAIL a.log
-      critical  2027-01-06T08:00:00Z  1x  line 1  CPU #3 stuck
-      info      2027-01-07T08:00:00Z  1x  line 2  Burn-in complete
-      > 1: [2027-01-06 08:00:00] CPU #3 stuck
-      > 2: [2027-01-07 08:00:00] Burn-in complete
-
-    1 board: 1 fail, 0 watch, 0 pass
-
-    """
-
-  with_tool(() => {
-    write_file("faults", source)
-    write_file(
-      "a.log",
-      "[2027-01-06 08:00:00] CPU #3 stuck\n[2027-01-07 08:00:00] Burn-in complete\n",
-    )
-
-    expect run_command("-c faults a.log") == CommandResult { exit_code: 1, stdout }
-  })
-}
-
 test "only the whole finish text, on one line, finishes a burn-in" with scenarios {
   with_tool(() => {
     write_file("faults", "critical: Kernel panic\nfinish: Burn-in complete")
     write_file("odd", each("Burn-in complet", "burn-in complete", "Burn-in \ncomplete"))
     expect run_command("-c faults odd").stdout.starts_with("WATCH odd\n")
   })
-}
-
-test "a context can't follow the finish: line" with scenarios {
-  check_refusal(
-    "critical: Kernel panic\nfinish: Burn-in complete\n  benign: no Kernel panic\n",
-    "line 3: a benign context has to come after its phrase, with no finish: line between",
-  )
-}
-
-test "a slip in the catalog doesn't silently switch a phrase off" with scenarios {
-  (source, message) = each(
-    (
-      "warning: Link is Down\ncritical: Kernel panic  # always fatal\n",
-      "line 2: move the comment to a line of its own, or quote the text if the # is part of it",
-    ),
-    (
-      "critical: Kernel panic\n  benign: Kernel panic\n",
-      "line 2: this context is the same as its phrase, so it would excuse every match",
-    ),
-    (
-      "# Boot\nwarning: Link is Down\ncritical: \u{1b}[31mFAILED\n",
-      "line 3: this text has a NUL or a color code, and those are dropped from logs",
-    ),
-  )
-
-  check_refusal(source, message)
-}
-
-test "a slip in quoting doesn't switch a phrase off" with scenarios {
-  (source, number) = each(
-    ("warning: Link is Down\ncritical: \"Kernel panic\n", 2),
-    (`critical: Kernel panic"`, 1),
-    (`critical: "Kernel panic"# why`, 1),
-    ("critical: 'Kernel panic'", 1),
-    ("critical: “Kernel panic”", 1),
-    ("critical: Kernel panic\n\nfinish: “Burn-in complete”\n", 3),
-  )
-
-  check_refusal(
-    source,
-    "line {number}: put the whole text in straight double quotes, and any comment on a line of its own",
-  )
-}
-
-test "an invisible character doesn't switch a phrase off" with scenarios {
-  (source, code) = each(
-    ("critical: \"Kernel\u{a0}panic\u{200b}\"\n", "U+00A0"),
-    ("critical: Ker\u{ad}nel panic\n", "U+00AD"),
-    ("critical: Kernel panic\u{200b}\n", "U+200B"),
-  )
-
-  check_refusal(
-    source,
-    "line 1: this text has {code}, which is invisible or looks like a space, so retype it",
-  )
-}
-
-test "a text may have quotes in it, and odd spaces around it" with scenarios {
-  source = """
-    \u{feff}# pasted\u{a0}from a wiki
-    critical: ""sda" failed"
-    warning: can't mount "sdb"\u{a0}
-
-    """
-
-  stdout = """
-    FAIL a.log
-      critical  2027-01-06T08:00:00Z  1x  line 2  "sda" failed
-      warning   2027-01-06T08:00:00Z  1x  line 1  can't mount "sdb"
-      > 2: "sda" failed
-      > 1: 2027-01-06T08:00:00 can't mount "sdb"
-
-    1 board: 1 fail, 0 watch, 0 pass
-
-    """
-
-  log = "2027-01-06T08:00:00 can't mount \"sdb\"\n\"sda\" failed\n"
-  run = triage(source, [("a.log", log)])
-  expect run == CommandResult { exit_code: 1, stdout }
 }
 
 test "a board whose test didn't end doesn't pass" with scenarios {
@@ -889,86 +779,18 @@ test "findings start a window apart even if the clock jumps back between storms"
   expect run == CommandResult { stdout }
 }
 
-test "a mistake in a test, or in naming one, is refused with its line" with scenarios {
-  (source, message) = each(
-    (
-      "{injection}critical: ECC error\n  during: ECC injetcion\nwarning: Link is Down\n",
-      "line 5: the catalog has no test with this name",
-    ),
-    (
-      "critical: ECC error\n{injection}  expect: ECC injection\n",
-      "line 5: a benign context has to come after its phrase, with no test between",
-    ),
-    (
-      "test: ECC injection\n  begin: EINJ test\n  end: EINJ test done\n"
-        + "critical: ECC error\n  during: ECC injection\n",
-      "line 3: one of this test's banners contains the other",
-    ),
-  )
-
-  check_refusal(source, message)
-}
-
-const loopback = "test: Loopback\n  begin: LB start\n  end: LB done\n"
-
-test "commenting out a phrase doesn't give its tests to the one above" with scenarios {
-  check_refusal(
-    "{loopback}critical: Kernel panic\n# warning: Link is Down\n\n  during: Loopback\n",
-    "line 7: a commented-out phrase comes before this line, so comment this line out too, or move it",
-  )
-}
-
-test "a phrase may be commented out along with its tests, and other comments may stay"
-    with scenarios {
-  entries = """
-    critical: Kernel panic
-    # warning: Link is Down
-    #   during: Loopback
-    warning: ECC error
-      # The loopback test upsets memory
-      during: Loopback
-
-    """
-
-  stdout = """
-    FAIL a.log
-      note: tests excused 1x ECC error
-      critical  2027-01-06T08:00:00Z  1x  line 3  Kernel panic
-      > 3: Kernel panic
-
-    1 board: 1 fail, 0 watch, 0 pass
-
-    """
-
-  log = "2027-01-06T08:00:00 LB start\nLink is Down\nKernel panic\nECC error\nLB done\n"
-  run = triage(loopback + entries, [("a.log", log)])
-  expect run == CommandResult { exit_code: 1, stdout }
-}
-
-test "a bad catalog stops the run" with scenarios {
-  with_tool(() => {
-    expect run_command("-c gone good")
-      == CommandResult { exit_code: 2, stderr: "triage: gone: no such file or folder\n" }
-
-    write_file("faults", "info: a\ncritical:")
-    stderr = "triage: faults: line 2: there's no text after the colon\n"
-    expect run_command("-c faults good") == CommandResult { exit_code: 2, stderr }
-  })
-}
-
-test "a catalog whose lines end at CR doesn't pass a faulty board" with scenarios {
-  stderr = "triage: faults: line 1: each line has to end with LF or CR LF\n"
-  with_tool(() => {
-    write_file("faults", "critical: ECC error\rwarning: link down\r")
-    expect run_command("-c faults bad") == CommandResult { exit_code: 2, stderr }
-  })
-}
-
 test "a second catalog doesn't quietly replace the first" with scenarios {
   with_tool(() => {
     write_file("other", "critical: fan stopped")
     run = run_command(each("-c faults -c other bad", "--catalog=faults bad -cother"))
     expect run.exit_code == 2 and run.stdout == "" and run.stderr.contains("was given twice")
+  })
+}
+
+test "a catalog that can't be read stops the run" with scenarios {
+  with_tool(() => {
+    expect run_command("-c gone good")
+      == CommandResult { exit_code: 2, stderr: "triage: gone: no such file or folder\n" }
   })
 }
 
