@@ -1,3 +1,6 @@
+import server/scenarios { CommandResult }
+import ./command { faults, injection, triage }
+
 // Returns the findings for one phrase and a window of a minute.
 fn findings_at(times: [Duration]) -> List<Finding> {
   var tally = Tally(1m)
@@ -136,4 +139,227 @@ test "taking back a phrase's latest match is as if it had never come" (
   for (index, phrase, at, _) in kept { fresh.add(phrase, at, index, () => "match {index}") }
   expect tally.findings().map(finding => Finding { ..finding, ordinal: 0 })
     == fresh.findings().map(finding => Finding { ..finding, ordinal: 0 })
+}
+
+test "a storm is one row, which says when it stopped" with scenarios {
+  source = "warning: Corrected ECC error\n"
+  a_log = """
+    [2027-01-06 01:00:00] boot
+    [2027-01-06 02:00:00] Corrected ECC error
+    [2027-01-06 02:04:00] Corrected ECC error
+    [2027-01-06 02:08:00] Corrected ECC error
+    [2027-01-06 02:12:00] Corrected ECC error
+    [2027-01-06 02:16:00] Corrected ECC error
+    [2027-01-06 02:20:00] Corrected ECC error
+    [2027-01-06 09:00:00] Corrected ECC error
+
+    """
+
+  stdout = """
+    WATCH a.log
+      warning  2027-01-06T02:00:00Z  6x  line 2  Corrected ECC error (until 2027-01-06T02:20:00Z)
+      warning  2027-01-06T09:00:00Z  1x  line 8  Corrected ECC error
+      > 2: [2027-01-06 02:00:00] Corrected ECC error
+
+    1 board: 0 fail, 1 watch, 0 pass
+
+    """
+
+  run = triage(source, [("a.log", a_log)])
+  expect run == CommandResult { stdout }
+}
+
+test "a pause of exactly a window ends a storm, and only a long storm says until" with scenarios {
+  source = "warning: Corrected ECC error\n"
+  a_log = """
+    [2027-01-06 02:00:00] Corrected ECC error
+    [2027-01-06 02:04:59] Corrected ECC error
+    [2027-01-06 02:09:59] Corrected ECC error
+    [2027-01-06 02:12:00] Corrected ECC error
+    [2027-01-06 02:14:59] Corrected ECC error
+
+    """
+
+  stdout = """
+    WATCH a.log
+      warning  2027-01-06T02:00:00Z  2x  line 1  Corrected ECC error
+      warning  2027-01-06T02:09:59Z  3x  line 3  Corrected ECC error (until 2027-01-06T02:14:59Z)
+      > 1: [2027-01-06 02:00:00] Corrected ECC error
+
+    1 board: 0 fail, 1 watch, 0 pass
+
+    """
+
+  run = triage(source, [("a.log", a_log)])
+  expect run == CommandResult { stdout }
+}
+
+test "the window is five minutes by default" with scenarios {
+  times = ["08:00:00", "08:04:59.999999", "08:09:59.999999"]
+  run = triage(faults, [("odd", times.map(at => "2027-01-06 {at} reboot\n").join(""))])
+  expect run.stdout.contains("2x  line 1") and run.stdout.contains("1x  line 3")
+}
+
+test "one phrase's matches don't keep another's storm going" with scenarios {
+  source = "critical: Machine check\nwarning: Link is Down\n"
+  a_log = """
+    [2027-01-06 02:00:00] Link is Down
+    [2027-01-06 02:01:00] Machine check
+    [2027-01-06 02:04:00] Machine check
+    [2027-01-06 02:07:00] Link is Down
+    [2027-01-06 02:08:00] Machine check
+
+    """
+
+  stdout = """
+    FAIL a.log
+      critical  2027-01-06T02:01:00Z  3x  line 2  Machine check (until 2027-01-06T02:08:00Z)
+      warning   2027-01-06T02:00:00Z  1x  line 1  Link is Down
+      warning   2027-01-06T02:07:00Z  1x  line 4  Link is Down
+      > 2: [2027-01-06 02:01:00] Machine check
+      > 1: [2027-01-06 02:00:00] Link is Down
+
+    1 board: 1 fail, 0 watch, 0 pass
+
+    """
+
+  run = triage(source, [("a.log", a_log)])
+  expect run == CommandResult { exit_code: 1, stdout }
+}
+
+test "a storm lasts until its latest time, which a line without one may take" with scenarios {
+  source = "info: Fan retry\n"
+  a_log = """
+    [2027-01-06 02:00:00] Fan retry
+    [2027-01-06 02:00:20] Fan retry
+    [2027-01-06 02:00:45.5] status
+    Fan retry
+    [2027-01-06 02:00:44] Fan retry
+
+    """
+
+  b_log = """
+    Fan retry
+    Fan retry
+
+    """
+
+  stdout = """
+    PASS a.log
+      info  2027-01-06T02:00:00Z  4x  line 1  Fan retry (until 2027-01-06T02:00:45.5Z)
+      > 1: [2027-01-06 02:00:00] Fan retry
+
+    PASS b.log
+      note: no timestamps, so all repeats collapse
+      info  -  2x  line 1  Fan retry
+      > 1: Fan retry
+
+    2 boards: 0 fail, 0 watch, 2 pass
+
+    """
+
+  run = triage(source, [("a.log", a_log), ("b.log", b_log)], "--window 30s")
+  expect run == CommandResult { stdout }
+}
+
+test "findings start a window apart even if the clock jumps back between storms" with scenarios {
+  times = ["08:00:00", "09:00:00", "08:01:00", "08:05:00"]
+  stdout = """
+    PASS a.log
+      info  2027-01-06T08:00:00Z  3x  line 1  reboot (until 2027-01-06T08:05:00Z)
+      info  2027-01-06T09:00:00Z  1x  line 2  reboot
+      > 1: 2027-01-06 08:00:00 reboot
+
+    1 board: 0 fail, 0 watch, 1 pass
+
+    """
+
+  log = times.map(at => "2027-01-06 {at} reboot\n").join("")
+  run = triage(faults, [("a.log", log)])
+  expect run == CommandResult { stdout }
+}
+
+test "an ignored match doesn't keep a storm going" with scenarios {
+  source = injection + """
+    warning: Corrected ECC error
+      benign: simulated Corrected ECC error
+      during: ECC injection
+
+    """
+
+  a_log = """
+    [2027-01-06 02:00:00] Corrected ECC error
+    [2027-01-06 02:04:00] simulated Corrected ECC error
+    [2027-01-06 02:08:00] Corrected ECC error
+    [2027-01-06 02:09:00] EINJ start
+    [2027-01-06 02:11:00] Corrected ECC error
+    [2027-01-06 02:14:00] Corrected ECC error
+    [2027-01-06 02:15:00] EINJ done
+    [2027-01-06 02:16:00] Corrected ECC error
+
+    """
+
+  stdout = """
+    WATCH a.log
+      note: tests excused 2x Corrected ECC error
+      warning  2027-01-06T02:00:00Z  1x  line 1  Corrected ECC error
+      warning  2027-01-06T02:08:00Z  1x  line 3  Corrected ECC error
+      warning  2027-01-06T02:16:00Z  1x  line 8  Corrected ECC error
+      > 1: [2027-01-06 02:00:00] Corrected ECC error
+
+    1 board: 0 fail, 1 watch, 0 pass
+
+    """
+
+  run = triage(source, [("a.log", a_log)])
+  expect run == CommandResult { stdout }
+}
+
+test "an excused match doesn't change a storm's times, but one after a broken begin does"
+    with scenarios {
+  source = injection + """
+    warning: Corrected ECC error
+      benign: simulated Corrected ECC error
+      during: ECC injection
+
+    """
+
+  a_log = """
+    [2027-01-06 02:00:00] Corrected ECC error
+    [2027-01-06 02:04:00] Corrected ECC error
+    [2027-01-06 02:05:00] EINJ start
+    [2027-01-06 02:06:00] Corrected ECC error
+    [2027-01-06 02:07:00] EINJ done
+    [2027-01-06 02:08:00] Corrected ECC error
+    [2027-01-06 02:09:00] EINJ start
+    [2027-01-06 02:10:00] Corrected ECC error
+    [2027-01-06 02:11:00] EINJ done
+
+    """
+
+  b_log = """
+    [2027-01-06 02:00:00] Corrected ECC error
+    [2027-01-06 02:01:00] EINJ start
+    [2027-01-06 02:04:00] Corrected ECC error
+    [2027-01-06 02:08:00] Corrected ECC error
+
+    """
+
+  stdout = """
+    WATCH a.log
+      note: tests excused 2x Corrected ECC error
+      warning  2027-01-06T02:00:00Z  3x  line 1  Corrected ECC error (until 2027-01-06T02:08:00Z)
+      > 1: [2027-01-06 02:00:00] Corrected ECC error
+
+    WATCH b.log
+      note: ECC injection didn't end, 1x from line 2
+      warning  2027-01-06T02:00:00Z  3x  line 1  Corrected ECC error (until 2027-01-06T02:08:00Z)
+      > 1: [2027-01-06 02:00:00] Corrected ECC error
+
+    2 boards: 0 fail, 2 watch, 0 pass
+
+    """
+
+  run = triage(source, [("a.log", a_log), ("b.log", b_log)])
+  expect run == CommandResult { stdout }
 }

@@ -1,3 +1,6 @@
+import server/scenarios
+import ./command { faults, triage }
+
 fn in_utc(line: Str) -> Text? { time_of(line).map(moment => time.format(moment)) }
 
 test "reads the usual ways to write one time" {
@@ -39,6 +42,17 @@ test "a time beyond the calendar counts as the nearest one in it" {
   expect time_of("9999-12-31T23:59:59-01:00") == time_of("9999-12-31T23:59:59.999999Z")
   expect in_utc("0000-01-01T00:00:00.000001Z") == "0000-01-01T00:00:00.000001Z"
   expect in_utc("9999-12-31T23:59:59.999999Z") == "9999-12-31T23:59:59.999999Z"
+}
+
+test "a time at either end of the calendar is reported" with scenarios {
+  log = "0000-01-01T00:00:00+01:00 reboot\n9999-12-31T23:59:59-01:00 reboot"
+  expect triage(faults, [("odd", log)]).stdout.count("1x") == 2
+}
+
+test "two times beyond the calendar aren't reported as two findings with one start" with scenarios {
+  (stamp, sign) = each(("0000-01-01T00:00:00", "+"), ("9999-12-31T23:59:59", "-"))
+  run = triage(faults, [("odd", "{stamp}{sign}01:00 reboot\n{stamp}{sign}03:00 reboot")])
+  expect run.stdout.contains("Z  2x  line 1  reboot\n  > 1: ")
 }
 
 test "finds no time in other lines" {
