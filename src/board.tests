@@ -5,16 +5,16 @@ import ./command { faults, triage }
 import ./evidence
 import ./runs { Count }
 
-const source = "critical: panic\nbenign: test panic\nwarning: hot\ninfo: boot"
+const three_phrases = "critical: panic\nbenign: test panic\nwarning: hot\ninfo: boot"
 
-fn scanned(log: Str, wanted: Catalog = catalog.parse(source), window: Window = 5m) -> Board {
+fn scanned(log: Str, wanted: Catalog = catalog.parse(three_phrases), window: Window = 5m) -> Board {
   search = Matcher.of(wanted) else panic("the catalog is small")
   var scan = Scan(window)
   for line in log.lines() { scan.add_line(search, line) }
   scan.finish(search)
 }
 
-fn verdict_of(log: Str) -> Verdict { scanned(log).verdict(catalog.parse(source).phrases) }
+fn verdict_of(log: Str) -> Verdict { scanned(log).verdict(catalog.parse(three_phrases).phrases) }
 
 expect verdict_of("all is well") == :passed
 expect verdict_of("boot\ntest panic\n\n") == :passed
@@ -131,6 +131,79 @@ test "only the whole finish text, on one line, finishes a burn-in" with scenario
   expect run.stdout.starts_with("WATCH odd\n")
 }
 
+// README.md warns of these.
+test "a retest that hung or an echoed command can pass, and XOFF hides a phrase" with scenarios {
+  source = """
+    critical: Kernel panic
+    finish: Burn-in complete
+
+    """
+
+  retest_log = """
+    [2027-01-05 08:00:00] Burn-in start
+    [2027-01-06 08:00:00] Burn-in complete
+    [2027-01-06 09:00:00] Burn-in start
+
+    """
+
+  echo_log = "[2027-01-06 08:00:00] # ./burn.sh && echo \"Burn-in complete\"\n"
+  xoff_log = "[2027-01-06 08:00:00] Kernel\u{13}\u{11} panic\n"
+
+  stdout = """
+    WATCH xoff.log
+      note: burn-in didn't finish
+
+    PASS retest.log
+
+    PASS echo.log
+
+    3 boards: 0 fail, 1 watch, 2 pass
+
+    """
+
+  run = triage(source, [("retest.log", retest_log), ("echo.log", echo_log), ("xoff.log", xoff_log)])
+  expect run == CommandResult { stdout }
+}
+
+test "a test that spans the burn-in puts a retest that hung on watch" with scenarios {
+  source = """
+    critical: Kernel panic
+    finish: Burn-in complete
+    test: Burn-in
+      begin: Burn-in start
+      end: Burn-in complete
+
+    """
+
+  retest_log = """
+    [2027-01-05 08:00:00] Burn-in start
+    [2027-01-06 08:00:00] Burn-in complete
+    [2027-01-06 09:00:00] Burn-in start
+
+    """
+
+  twice_log = """
+    [2027-01-05 08:00:00] Burn-in start
+    [2027-01-06 08:00:00] Burn-in complete
+    [2027-01-06 09:00:00] Burn-in start
+    [2027-01-07 09:00:00] Burn-in complete
+
+    """
+
+  stdout = """
+    WATCH retest.log
+      note: Burn-in didn't end, 1x from line 3
+
+    PASS twice.log
+
+    2 boards: 0 fail, 1 watch, 1 pass
+
+    """
+
+  run = triage(source, [("retest.log", retest_log), ("twice.log", twice_log)])
+  expect run == CommandResult { stdout }
+}
+
 // Returns the first line, the start and the count of each finding.
 fn outline(log: Str) -> List<(Int, Duration, Int)> {
   scanned(log).findings.map(finding => (finding.line_number, finding.start, finding.count))
@@ -186,9 +259,8 @@ test "a run with several matches leaves a storm as it was before the first" {
 
 // README.md warns of this.
 test "a later test that shares an end banner closes one that crashed" {
-  source_text =
-    "test: a\nbegin: A\nend: done\ntest: b\nbegin: B\nend: done\ncritical: hot\nduring: a"
-  wanted = catalog.parse(source_text)
+  source = "test: a\nbegin: A\nend: done\ntest: b\nbegin: B\nend: done\ncritical: hot\nduring: a"
+  wanted = catalog.parse(source)
   expect scanned("A\nreboot\nhot\nB\ndone", wanted).verdict(wanted.phrases) == :passed
 }
 

@@ -464,6 +464,20 @@ test "a test without both banners, in order, is refused at its own line" {
   expect parse("info: a\ntest: t\n{rest}") fails Invalid.line(2, :missing_banner)
 }
 
+test "a finish: line can't come between a test's banners" with scenarios {
+  source = """
+    critical: Kernel panic
+    test: Loopback
+      begin: LB start
+    finish: Burn-in complete
+      end: LB done
+
+    """
+
+  message = "a test has to be followed by its begin: line, and then its end: line"
+  check_refusal(source, "line 2: {message}")
+}
+
 test "a banner anywhere else is refused" {
   label = each("begin", "end")
   expect parse("{label}: go\ninfo: a") fails Invalid.line(1, :stray_banner)

@@ -279,6 +279,44 @@ test "findings start a window apart even if the clock jumps back between storms"
   expect run == CommandResult { stdout }
 }
 
+test "a jump of the clock by a window or more can count as a pause" with scenarios {
+  source = "warning: Link is Down\n"
+
+  back_log = """
+    [2027-01-06 08:00:00] Link is Down
+    [2027-01-06 09:00:00] Link is Down
+    [2027-01-06 08:02:00] Link is Down
+    [2027-01-06 08:06:00] Link is Down
+
+    """
+
+  split_log = """
+    [2027-01-06 02:58:00] Link is Down
+    [2027-01-06 02:59:00] Link is Down
+    [2027-01-06 02:00:00] Link is Down
+    [2027-01-06 02:01:00] Link is Down
+
+    """
+
+  stdout = """
+    WATCH back.log
+      warning  2027-01-06T08:00:00Z  3x  line 1  Link is Down (until 2027-01-06T08:06:00Z)
+      warning  2027-01-06T09:00:00Z  1x  line 2  Link is Down
+      > 1: [2027-01-06 08:00:00] Link is Down
+
+    WATCH split.log
+      warning  2027-01-06T02:58:00Z  2x  line 1  Link is Down
+      warning  2027-01-06T02:00:00Z  2x  line 3  Link is Down
+      > 1: [2027-01-06 02:58:00] Link is Down
+
+    2 boards: 0 fail, 2 watch, 0 pass
+
+    """
+
+  run = triage(source, [("back.log", back_log), ("split.log", split_log)])
+  expect run == CommandResult { stdout }
+}
+
 test "an ignored match doesn't keep a storm going" with scenarios {
   source = injection + """
     warning: Corrected ECC error

@@ -80,6 +80,35 @@ test "a log that can't be read gets no verdict, and the others still do" with sc
   })
 }
 
+test "unread logs come first, and outrank a board that fails" with scenarios {
+  stdout = """
+    ERROR gone.log
+      gone.log: no such file or folder
+
+    ERROR old.zip
+      old.zip: is zip data, so convert it to plain text
+
+    FAIL bad.log
+      critical  2027-01-06T08:00:00Z  1x  line 1  Kernel panic
+      > 1: [2027-01-06 08:00:00] Kernel panic
+
+    3 boards: 1 fail, 0 watch, 0 pass, 2 unread
+
+    """
+
+  with_files(
+    [
+      ("faults", "critical: Kernel panic\n"),
+      ("bad.log", "[2027-01-06 08:00:00] Kernel panic\n"),
+      ("old.zip", "PK\u{3}\u{4}rest"),
+    ],
+    () => {
+      run = run_command("--catalog faults bad.log gone.log old.zip bad.log")
+      expect run.exit_code == 2 and run.stdout == stdout and run.stderr.contains("gone.log")
+    },
+  )
+}
+
 test "a reader that goes away ends the tool with 141" with scenarios {
   with_rack(() => {
     process = start_command("-c faults good")

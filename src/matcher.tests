@@ -1,3 +1,6 @@
+import server/scenarios { CommandResult }
+import ./command { triage }
+
 // Returns the phrase and the start of each fault that counts.
 fn faults(source: Str, line: [u8]) -> List<(Int, Int)> {
   matcher = Matcher.of(catalog.parse(source)) else panic("the catalog is small")
@@ -21,6 +24,35 @@ test "a context excuses only the match that's inside it" {
 test "a match that sticks out of a context counts" {
   expect faults("info: aa\nbenign: baa", "baaa") == [(0, 2)]
   expect faults("info: aa\nbenign: aab", "aaab") == [(0, 0)]
+}
+
+test "a match that overlaps an excused one counts, and so does another phrase's" with scenarios {
+  source = """
+    critical: ERR ERR
+      benign: test ERR ERR
+    warning: ERR
+
+    """
+
+  out_log = "[2027-01-06 08:00:00] test ERR ERR ERR\n"
+  in_log = "[2027-01-06 08:00:00] test ERR ERR\n"
+
+  stdout = """
+    FAIL out.log
+      critical  2027-01-06T08:00:00Z  1x  line 1  ERR ERR
+      warning   2027-01-06T08:00:00Z  3x  line 1  ERR
+      > 1: [2027-01-06 08:00:00] test ERR ERR ERR
+
+    WATCH in.log
+      warning  2027-01-06T08:00:00Z  2x  line 1  ERR
+      > 1: [2027-01-06 08:00:00] test ERR ERR
+
+    2 boards: 1 fail, 1 watch, 0 pass
+
+    """
+
+  run = triage(source, [("out.log", out_log), ("in.log", in_log)])
+  expect run == CommandResult { exit_code: 1, stdout }
 }
 
 test "a context excuses only its own phrase" {

@@ -44,6 +44,51 @@ test "reports each board with its findings, worst first" with scenarios {
   expect run == CommandResult { exit_code: 1, stdout }
 }
 
+test "findings of one severity in one line go by where their matches end" with scenarios {
+  source = """
+    info: Power cycle
+    warning: ECC error on DIMM
+    warning: error
+    warning: Link is Down
+    warning: Fan slow
+    warning: PSU hot
+    critical: Kernel panic
+
+    """
+
+  a_log = """
+    [2027-01-06 08:00:00] Power cycle
+    ECC error on DIMM A1
+    eth0:\tLink is Down
+    Fan slow
+    PSU hot
+    {"a".repeat(101)}Kernel panic{"b".repeat(101)}
+
+    """
+
+  stdout = """
+    FAIL a.log
+      critical  2027-01-06T08:00:00Z  1x  line 6  Kernel panic
+      warning   2027-01-06T08:00:00Z  1x  line 2  error
+      warning   2027-01-06T08:00:00Z  1x  line 2  ECC error on DIMM
+      warning   2027-01-06T08:00:00Z  1x  line 3  Link is Down
+      warning   2027-01-06T08:00:00Z  1x  line 4  Fan slow
+      warning   2027-01-06T08:00:00Z  1x  line 5  PSU hot
+      info      2027-01-06T08:00:00Z  1x  line 1  Power cycle
+      > 6: ...{"a".repeat(100)}Kernel panic{"b".repeat(100)}...
+      > 2: ECC error on DIMM A1
+      > 3: eth0: Link is Down
+      > 4: Fan slow
+      > 5: PSU hot
+
+    1 board: 1 fail, 0 watch, 0 pass
+
+    """
+
+  run = triage(source, [("a.log", a_log)])
+  expect run == CommandResult { exit_code: 1, stdout }
+}
+
 test "a board's name can't forge a line of the report, or drive the terminal" with scenarios {
   name = "a\nPASS\u{1b}[2J"
   (label, contents) = each(

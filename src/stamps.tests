@@ -1,4 +1,4 @@
-import server/scenarios
+import server/scenarios { CommandResult }
 import ./command { faults, triage }
 
 fn in_utc(line: Str) -> Text? { time_of(line).map(moment => time.format(moment)) }
@@ -66,6 +66,50 @@ test "finds no time in other lines" {
   )
 
   expect time_of(line) is none
+}
+
+test "a time needs its dashes, colons and seconds, and a lone CR starts no new one" with scenarios {
+  source = "info: Fan retry\n"
+
+  offsets_log = """
+    Fan retry
+    2027-01-06T09:00:00.25+01:00 boot
+    2027-01-06T00:01:00-0800 Fan retry
+    2027-01-06 09:02:00 +0100 Fan retry
+
+    """
+
+  short_log = """
+    2027-01-06T08:00Z Fan retry
+    20270106T120000Z Fan retry
+
+    """
+
+  cr_log = "2027-01-06 08:00:00 boot\r"
+    + "2027-01-06 09:00:00 Fan retry\r"
+    + "2027-01-06 12:00:00 Fan retry\r"
+
+  stdout = """
+    PASS offsets.log
+      info  2027-01-06T08:00:00.25Z  2x  line 1  Fan retry
+      info  2027-01-06T09:02:00Z     1x  line 4  Fan retry
+      > 1: Fan retry
+
+    PASS short.log
+      note: no timestamps, so all repeats collapse
+      info  -  2x  line 1  Fan retry
+      > 1: 2027-01-06T08:00Z Fan retry
+
+    PASS cr.log
+      info  2027-01-06T08:00:00Z  2x  line 1  Fan retry
+      > 1: 2027-01-06 08:00:00 boot\u{fffd}2027-01-06 09:00:00 Fan retry\u{fffd}2027-01-06 12:00:00 Fan retry
+
+    3 boards: 0 fail, 0 watch, 3 pass
+
+    """
+
+  run = triage(source, [("offsets.log", offsets_log), ("short.log", short_log), ("cr.log", cr_log)])
+  expect run == CommandResult { stdout }
 }
 
 test "reads back any RFC 3339 time" (seconds: u32, micros: u32, minutes: i8) {
