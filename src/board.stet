@@ -84,7 +84,7 @@ pub spec fn Scan.accounts_for_its_lines(self, search: Matcher) -> Bool {
   opaque
   @is_blank == are_blank(@lines)
     and @is_unfinished(search) == are_unfinished(@lines, search)
-    and (every id: PhraseId { id < search.phrases.size or @ledger.seen(id) == 0 })
+    and (every id: PhraseId { id < search.phrases.size or @ledger.fault_count(id) == 0 })
     and if search.is_search_exact() {
       @offset == rules.size_of(@lines) and are_tracked(@ledger, @pairing, @misses, @lines, search)
     }
@@ -102,8 +102,8 @@ pub fn Scan.new(window: Window) -> Scan {
 pub fn Scan.add_line(edit self, search: Matcher, line: [u8]) {
   claim @window() == (old self).window()
   claim every phrase: PhraseId {
-    @ledger.seen(phrase)
-      == (old self).ledger.seen(phrase)
+    @ledger.fault_count(phrase)
+      == (old self).ledger.fault_count(phrase)
         + search.sightings_in(line).faults.count(fault => fault.phrase == phrase)
   }
 
@@ -122,53 +122,54 @@ pub fn Scan.add_line(edit self, search: Matcher, line: [u8]) {
     @elapsed = stamp - first
   }
 
-  seen = search.sightings_in(line)
-  if seen.matches.is_empty() and seen.banners.is_empty() {
+  sightings = search.sightings_in(line)
+  if sightings.matches.is_empty() and sightings.banners.is_empty() {
     // Most lines have nothing in them, so they skip the rest.
-    proof if @is_ready_for(seen, line, search) {
-      nothing_seen_changes_nothing(@ledger, @pairing, @misses, @lines, line, seen, search)
+    proof if @is_ready_for(sightings, line, search) {
+      no_sightings_change_nothing(@ledger, @pairing, @misses, @lines, line, sightings, search)
     }
   } else {
-    @record(seen, line, search)
+    @record(sightings, line, search)
   }
 
   @lines = proof_only(@lines + [line])
   @offset += line.size + 1
 }
 
-fn Scan.record(edit self, seen: Sightings, text: [u8], search: Matcher) {
+fn Scan.record(edit self, sightings: Sightings, text: [u8], search: Matcher) {
   claim @window() == (old self).window()
   claim every phrase: PhraseId {
-    @ledger.seen(phrase)
-      == (old self).ledger.seen(phrase) + seen.faults.count(fault => fault.phrase == phrase)
+    @ledger.fault_count(phrase)
+      == (old self).ledger.fault_count(phrase)
+        + sightings.faults.count(fault => fault.phrase == phrase)
   }
 
-  claim if (old self).is_ready_for(seen, text, search) {
+  claim if (old self).is_ready_for(sightings, text, search) {
     are_tracked(@ledger, @pairing, @misses, @lines + [text], search)
   }
 
-  spec is_ready = @is_ready_for(seen, text, search)
+  spec is_ready = @is_ready_for(sightings, text, search)
   var ended = List<Run>()
   if not search.tests.is_empty() {
-    ended = @pairing.add_line(seen.banners, @offset, @line_count)
-    @misses.add_line(seen.matches, @offset, ended, search.tests)
+    ended = @pairing.add_line(sightings.banners, @offset, @line_count)
+    @misses.add_line(sightings.matches, @offset, ended, search.tests)
   }
 
   latest_begin = @pairing.latest_begin
   line = Line { text, number: @line_count, time: @elapsed, offset: @offset, latest_begin }
   proof if is_ready {
     if not search.tests.is_empty() {
-      banners_follow(old @pairing, @pairing, @lines, text, seen, ended, search)
-      misses_follow(old @misses, @misses, @lines, text, seen, ended, search)
+      banners_follow(old @pairing, @pairing, @lines, text, sightings, ended, search)
+      misses_follow(old @misses, @misses, @lines, text, sightings, ended, search)
     }
 
     ledger.can_go_back_to_what_is_ahead(@ledger, @offset)
   }
 
-  @ledger.add_line(line, seen.faults, ended, search.tests)
+  @ledger.add_line(line, sightings.faults, ended, search.tests)
   proof if is_ready {
-    standing_follows(old @ledger.standing, @lines, line, seen, ended, search)
-    counts_follow(old @ledger, @ledger, @lines, text, seen, search)
+    standing_follows(old @ledger.standing, @lines, line, sightings, ended, search)
+    counts_follow(old @ledger, @ledger, @lines, text, sightings, search)
   }
 }
 

@@ -1,12 +1,12 @@
-// Decides which fault matches their benign contexts excuse.
+// Decides which matches of phrases their benign contexts excuse.
 import ./catalog { PhraseId }
 
 // The bytes from `start` up to `end` of a line, where a phrase or one of its contexts was found.
 pub data Match { phrase: PhraseId, start: Int, end: Int }
 
-pub spec fn is_excused(fault: Match, contexts: [Match]) -> Bool {
+pub spec fn is_excused(found: Match, contexts: [Match]) -> Bool {
   any context in contexts {
-    context.phrase == fault.phrase and context.start <= fault.start and fault.end <= context.end
+    context.phrase == found.phrase and context.start <= found.start and found.end <= context.end
   }
 }
 
@@ -14,27 +14,27 @@ fn is_in_order(matches: [Match]) -> Bool {
   every i in 1..matches.size { matches[i - 1].end <= matches[i].end }
 }
 
-// Returns the faults that don't lie wholly inside a context of their own phrase.
-pub fn unexcused(faults: [Match], contexts: [Match]) -> List<Match> {
-  require is_in_order(faults), is_in_order(contexts)
-  claim result == faults.filter(fault => not is_excused(fault, contexts))
+// Returns the faults: the matches that don't lie wholly inside a context of their own phrase.
+pub fn unexcused(matches: [Match], contexts: [Match]) -> List<Match> {
+  require is_in_order(matches), is_in_order(contexts)
+  claim result == matches.filter(found => not is_excused(found, contexts))
 
-  if contexts.is_empty() { return copy faults }
+  if contexts.is_empty() { return copy matches }
 
   // Going backward through the line keeps this linear, however many matches it has. `earliest` has
-  // each phrase's first start among contexts[ahead..], which are those that end with the fault or
+  // each phrase's first start among contexts[ahead..], which are those that end with the match or
   // after it.
-  var earliest = Map<PhraseId, Int>(), ahead = contexts.size, kept = List<Match>()
-  for at, fault in reverse faults {
-    invariant kept.reversed() == faults[at..].filter(each => not is_excused(each, contexts))
+  var earliest = Map<PhraseId, Int>(), ahead = contexts.size, faults = List<Match>()
+  for at, found in reverse matches {
+    invariant faults.reversed() == matches[at..].filter(each => not is_excused(each, contexts))
     invariant if at > 0 {
-      every i in ahead..contexts.size { contexts[i].end >= faults[at - 1].end }
+      every i in ahead..contexts.size { contexts[i].end >= matches[at - 1].end }
     }
 
     invariant has_earliest_starts(earliest, contexts, ahead)
 
-    while ahead > 0 and contexts[ahead - 1].end >= fault.end {
-      invariant every i in ahead..contexts.size { contexts[i].end >= fault.end }
+    while ahead > 0 and contexts[ahead - 1].end >= found.end {
+      invariant every i in ahead..contexts.size { contexts[i].end >= found.end }
       invariant has_earliest_starts(earliest, contexts, ahead)
 
       ahead -= 1
@@ -42,12 +42,12 @@ pub fn unexcused(faults: [Match], contexts: [Match]) -> List<Match> {
       earliest[context.phrase] = min(earliest.get(context.phrase) else context.start, context.start)
     }
 
-    is_inside = earliest.get(fault.phrase) is some(start) and start <= fault.start
-    if not is_inside { kept.push(fault) }
+    is_inside = earliest.get(found.phrase) is some(start) and start <= found.start
+    if not is_inside { faults.push(found) }
   }
 
-  kept.reverse()
-  kept
+  faults.reverse()
+  faults
 }
 
 spec fn has_earliest_starts(earliest: Map<PhraseId, Int>, contexts: [Match], from: Int) -> Bool {

@@ -34,7 +34,7 @@ pub type Ledger {
   claim every _, batches in @batches { are_sorted(batches) }
 
 // How many of a phrase's faults are in findings or were excused.
-pub spec fn Ledger.seen(self, phrase: PhraseId) -> Int {
+pub spec fn Ledger.fault_count(self, phrase: PhraseId) -> Int {
   @tally.counted(phrase) + (@excused.get(phrase) else 0)
 }
 
@@ -95,7 +95,7 @@ pub spec fn Ledger.is_ready_for(self, line: Line, faults: [Match], ended: [Run])
 
 pub fn Ledger.new(window: Window) -> Ledger {
   claim result.tally.window == window and result.standing.is_empty()
-  claim every phrase: PhraseId { result.seen(phrase) == 0 }
+  claim every phrase: PhraseId { result.fault_count(phrase) == 0 }
   claim result.is_balanced() and result.ends_before(0)
 
   Ledger { tally: Tally(window) }
@@ -105,7 +105,8 @@ pub fn Ledger.new(window: Window) -> Ledger {
 pub fn Ledger.add_line(edit self, line: Line, faults: [Match], ended: [Run], tests: [Test]) {
   claim @tally.window == old @tally.window
   claim every phrase: PhraseId {
-    @seen(phrase) == (old self).seen(phrase) + faults.count(fault => fault.phrase == phrase)
+    @fault_count(phrase)
+      == (old self).fault_count(phrase) + faults.count(fault => fault.phrase == phrase)
   }
 
   claim if (old self).is_ready_for(line, faults, ended) {
@@ -118,8 +119,8 @@ pub fn Ledger.add_line(edit self, line: Line, faults: [Match], ended: [Run], tes
   for at, run in ended {
     invariant 0 <= done <= faults.size and @tally.window == old @tally.window
     invariant every phrase: PhraseId {
-      @seen(phrase)
-        == (old self).seen(phrase) + faults[..done].count(fault => fault.phrase == phrase)
+      @fault_count(phrase)
+        == (old self).fault_count(phrase) + faults[..done].count(fault => fault.phrase == phrase)
     }
 
     invariant if is_ready { @follows(old self, line) }
@@ -168,7 +169,8 @@ pub spec fn Ledger.follows(self, earlier: Ledger, line: Line) -> Bool {
 fn Ledger.add_all(edit self, line: Line, faults: [Match]) {
   claim @tally.window == old @tally.window
   claim every phrase: PhraseId {
-    @seen(phrase) == (old self).seen(phrase) + faults.count(fault => fault.phrase == phrase)
+    @fault_count(phrase)
+      == (old self).fault_count(phrase) + faults.count(fault => fault.phrase == phrase)
   }
 
   claim @standing == old @standing + faults.map(fault => line.place(fault))
@@ -183,7 +185,7 @@ fn Ledger.add_all(edit self, line: Line, faults: [Match]) {
 fn Ledger.add(edit self, line: Line, fault: Match) {
   claim @tally.window == old @tally.window
   claim every phrase: PhraseId {
-    @seen(phrase) == (old self).seen(phrase) + Int(phrase == fault.phrase)
+    @fault_count(phrase) == (old self).fault_count(phrase) + Int(phrase == fault.phrase)
   }
 
   claim @standing == old @standing + [line.place(fault)]
@@ -241,7 +243,7 @@ fn add_to_batch(edit batches: List<Batch>, start: Int, receipt: Receipt, latest_
 
 fn Ledger.excuse_all(edit self, phrases: [PhraseId], begin: Int) {
   claim @tally.window == old @tally.window
-  claim every phrase: PhraseId { @seen(phrase) == (old self).seen(phrase) }
+  claim every phrase: PhraseId { @fault_count(phrase) == (old self).fault_count(phrase) }
   claim @standing
     == (old @standing).filter(fault => not (phrases.has(fault.phrase) and fault.start >= begin))
   claim if (old self).can_go_back_to(begin) { @keeps_promises_of(old self) }
@@ -257,7 +259,7 @@ fn Ledger.excuse_all(edit self, phrases: [PhraseId], begin: Int) {
 // Takes back the phrase's faults that start at a begin or after it.
 fn Ledger.excuse(edit self, phrase: PhraseId, begin: Int) {
   claim @tally.window == old @tally.window
-  claim every each: PhraseId { @seen(each) == (old self).seen(each) }
+  claim every each: PhraseId { @fault_count(each) == (old self).fault_count(each) }
   claim @standing == without(old @standing, phrase, begin)
   claim if (old self).can_go_back_to(begin) { @keeps_promises_of(old self) }
 

@@ -30,10 +30,10 @@ pub spec fn starts_of(matches: [Match], id: PhraseId) -> [Int] {
 
 // What a match of a text means. One text may be a phrase, a context of several others and a
 // banner of several tests.
-type Role = fault(PhraseId) | context(PhraseId) | begin(TestId) | end(TestId)
+type Role = phrase(PhraseId) | context(PhraseId) | begin(TestId) | end(TestId)
 
-// What's in a line, each in the order of their ends. `faults` are those of the phrases' `matches`
-// that none of their own contexts excuses.
+// What's in a line, each in the order of their ends. `matches` has every match of a phrase. Here
+// and in the rest of the code, a *fault* is one of those that none of its own contexts excuses.
 pub data Sightings { matches: List<Match>, faults: List<Match>, banners: List<Banner> }
 
 // A place where the searcher found one of its needles.
@@ -62,7 +62,7 @@ pub type Matcher {
 
 spec fn are_roles_of(text: Str, roles: [Role], phrases: [Phrase]) -> Bool {
   every id: PhraseId {
-    roles.count_of(:fault(id)) == Int(id < phrases.size and phrases[id].text == text)
+    roles.count_of(:phrase(id)) == Int(id < phrases.size and phrases[id].text == text)
       and roles.has(:context(id)) == (id < phrases.size and phrases[id].benign.has(text))
   }
 }
@@ -104,7 +104,7 @@ fn phrase_roles(phrases: [Phrase]) -> Map<Text, List<Role>> {
   var roles = Map<Text, List<Role>>()
   for id, phrase in phrases {
     invariant every _, listed in roles {
-      every role in listed { role is :fault(_) | :context(_) }
+      every role in listed { role is :phrase(_) | :context(_) }
     }
 
     invariant every text, listed in roles { are_roles_of(text, listed, phrases[..id]) }
@@ -112,15 +112,15 @@ fn phrase_roles(phrases: [Phrase]) -> Map<Text, List<Role>> {
       roles.has(done.text) and every context in done.benign { roles.has(context) }
     }
 
-    roles.get_or_insert(phrase.text, []).push(:fault(id))
+    roles.get_or_insert(phrase.text, []).push(:phrase(id))
     for at, context in phrase.benign {
       invariant every _, listed in roles {
-        every role in listed { role is :fault(_) | :context(_) }
+        every role in listed { role is :phrase(_) | :context(_) }
       }
 
       invariant every text, listed in roles {
         every other: PhraseId {
-          listed.count_of(:fault(other)) == Int(other <= id and phrases[other].text == text)
+          listed.count_of(:phrase(other)) == Int(other <= id and phrases[other].text == text)
             and listed.has(:context(other))
               == ((other < id and phrases[other].benign.has(text))
                 or (other == id and phrase.benign[..at].has(text)))
@@ -187,19 +187,19 @@ fn Matcher.hits_in(self, line: [u8]) -> List<Hit> {
 }
 
 // The sightings are just those that the rules call for.
-pub spec fn Matcher.describes(self, seen: Sightings, line: [u8]) -> Bool {
-  excuses.are_within(seen.matches, line.size)
-    and excuses.are_within(seen.faults, line.size)
-    and (every each in seen.matches { @is_whole_phrase(each) })
-    and (every each in seen.faults { @is_whole_phrase(each) })
+pub spec fn Matcher.describes(self, sightings: Sightings, line: [u8]) -> Bool {
+  excuses.are_within(sightings.matches, line.size)
+    and excuses.are_within(sightings.faults, line.size)
+    and (every each in sightings.matches { @is_whole_phrase(each) })
+    and (every each in sightings.faults { @is_whole_phrase(each) })
     and (every id, phrase in @phrases {
-      starts_of(seen.matches, id) == occurrences(phrase.text, line)
-        and starts_of(seen.faults, id) == unexcused_starts(phrase, line)
+      starts_of(sightings.matches, id) == occurrences(phrase.text, line)
+        and starts_of(sightings.faults, id) == unexcused_starts(phrase, line)
     })
-    and runs.are_in_order(seen.banners)
-    and (every banner in seen.banners { 0 <= banner.start <= banner.end <= line.size })
+    and runs.are_in_order(sightings.banners)
+    and (every banner in sightings.banners { 0 <= banner.start <= banner.end <= line.size })
     and every id, listed in @tests {
-      runs.marks_of(seen.banners, id) == rules.marks_before(line.size, line, listed)
+      runs.marks_of(sightings.banners, id) == rules.marks_before(line.size, line, listed)
     }
 }
 
@@ -226,35 +226,35 @@ pub fn Matcher.sightings_in(self, line: [u8]) -> Sightings {
 // Returns the matches of phrases, those of contexts, and then the banners.
 fn Matcher.sort_by_role(self, hits: [Hit]) -> (List<Match>, List<Match>, List<Banner>) {
   require every at in 1..hits.size { hits[at - 1].end <= hits[at].end }
-  claim @are_faults_of(hits, result.0) and @are_contexts_of(hits, result.1)
+  claim @are_matches_of(hits, result.0) and @are_contexts_of(hits, result.1)
   claim @are_banners_of(hits, result.2)
   claim excuses.are_ordered(result.0) and runs.are_in_order(result.2)
 
-  var faults = List<Match>(), contexts = List<Match>(), banners = List<Banner>()
+  var matches = List<Match>(), contexts = List<Match>(), banners = List<Banner>()
   for at, hit in hits {
     invariant @are_contexts_of(hits[..at], contexts)
-    invariant every fault in faults { at > 0 and fault.end <= hits[at - 1].end }
+    invariant every each in matches { at > 0 and each.end <= hits[at - 1].end }
     invariant every banner in banners { at > 0 and banner.end <= hits[at - 1].end }
 
     start = hit.end - @texts[hit.needle].size
     roles = @roles[hit.needle]
-    spec (earlier_faults, earlier_contexts, earlier_banners) = (faults, contexts, banners)
+    spec (earlier_matches, earlier_contexts, earlier_banners) = (matches, contexts, banners)
     for done, role in roles {
-      invariant faults == earlier_faults + faults_for(roles[..done], start, hit.end)
+      invariant matches == earlier_matches + matches_for(roles[..done], start, hit.end)
       invariant contexts == earlier_contexts + contexts_for(roles[..done], start, hit.end)
       invariant banners == earlier_banners + banners_for(roles[..done], start, hit.end)
 
       match role {
-        :fault(phrase) => faults.push(Match { phrase, start, end: hit.end })
+        :phrase(phrase) => matches.push(Match { phrase, start, end: hit.end })
         :context(phrase) => contexts.push(Match { phrase, start, end: hit.end })
         :begin(id) => banners.push(Banner { test: id, is_begin: true, start, end: hit.end })
         :end(id) => banners.push(Banner { test: id, is_begin: false, start, end: hit.end })
       }
     }
 
-    proof one_more_hit_of_faults(self, hits[..at], hit, start, earlier_faults)
+    proof one_more_hit_of_matches(self, hits[..at], hit, start, earlier_matches)
     proof one_more_hit_of_banners(self, hits[..at], hit, start, earlier_banners)
   }
 
-  (faults, contexts, banners)
+  (matches, contexts, banners)
 }

@@ -66,9 +66,9 @@ test "one text can be a phrase and the context of others" {
 test "one text can be a phrase and a banner of several tests" {
   source = "info: a\nbenign: ab\ntest: t\nbegin: a\nend: b\ntest: u\nbegin: b\nend: a"
   matcher = Matcher.of(catalog.parse(source)) else panic("the catalog is small")
-  seen = matcher.sightings_in("aab")
-  expect seen.faults == [Match { phrase: 0, start: 0, end: 1 }]
-  expect seen.banners.map(banner => (banner.start, Int(banner.test), banner.is_begin))
+  sightings = matcher.sightings_in("aab")
+  expect sightings.faults == [Match { phrase: 0, start: 0, end: 1 }]
+  expect sightings.banners.map(banner => (banner.start, Int(banner.test), banner.is_begin))
     == [(0, 0, true), (0, 1, false), (1, 0, true), (1, 1, false), (2, 0, false), (2, 1, true)]
 }
 

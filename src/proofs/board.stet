@@ -1,9 +1,9 @@
 // Why a scan that takes one line at a time gives what the rules say of the whole log.
 part of board
 
-spec fn Scan.is_ready_for(self, seen: Sightings, line: [u8], search: Matcher) -> Bool {
+spec fn Scan.is_ready_for(self, sightings: Sightings, line: [u8], search: Matcher) -> Bool {
   @offset == rules.size_of(@lines)
-    and search.describes(seen, line)
+    and search.describes(sightings, line)
     and are_tracked(@ledger, @pairing, @misses, @lines, search)
 }
 
@@ -27,7 +27,7 @@ spec fn tracks_faults(book: Ledger, lines: [List<u8>], search: Matcher) -> Bool 
   book.is_balanced()
     and book.ends_before(rules.size_of(lines))
     and are_counted(book.standing, lines, search)
-    and every id, phrase in search.phrases { book.seen(id) == count_in(lines, phrase) }
+    and every id, phrase in search.phrases { book.fault_count(id) == count_in(lines, phrase) }
 }
 
 spec fn are_counted(standing: [Fault], lines: [List<u8>], search: Matcher) -> Bool {
@@ -73,17 +73,17 @@ spec fn are_new_runs(ended: [Run], lines: [List<u8>], line: [u8], tests: [Test])
     }
 }
 
-proof fn nothing_seen_changes_nothing(
+proof fn no_sightings_change_nothing(
   book: Ledger,
   pairing: Pairing,
   missed: Misses,
   lines: [List<u8>],
   line: [u8],
-  seen: Sightings,
+  sightings: Sightings,
   search: Matcher,
 ) {
-  require are_tracked(book, pairing, missed, lines, search), search.describes(seen, line)
-  require seen.matches.is_empty(), seen.faults.is_empty(), seen.banners.is_empty()
+  require are_tracked(book, pairing, missed, lines, search), search.describes(sightings, line)
+  require sightings.matches.is_empty(), sightings.faults.is_empty(), sightings.banners.is_empty()
   claim are_tracked(book, pairing, missed, lines + [line], search)
 
   prove every listed in search.tests {
@@ -110,12 +110,12 @@ proof fn banners_follow(
   after: Pairing,
   lines: [List<u8>],
   line: [u8],
-  seen: Sightings,
+  sightings: Sightings,
   ended: [Run],
   search: Matcher,
 ) {
-  require tracks_banners(before, lines, search.tests), search.describes(seen, line)
-  require after.adds_banners(before, seen.banners, rules.size_of(lines), ended)
+  require tracks_banners(before, lines, search.tests), search.describes(sightings, line)
+  require after.adds_banners(before, sightings.banners, rules.size_of(lines), ended)
   claim every id, listed in search.tests {
     after.has_seen(id, rules.marks_in(lines + [line], listed))
       and rules.runs_in(lines + [line], listed)
@@ -124,7 +124,7 @@ proof fn banners_follow(
     runs.adds_to_any_history(
       before,
       after,
-      seen.banners,
+      sightings.banners,
       rules.size_of(lines),
       ended,
       id,
@@ -138,19 +138,23 @@ proof fn counts_follow(
   after: Ledger,
   lines: [List<u8>],
   line: [u8],
-  seen: Sightings,
+  sightings: Sightings,
   search: Matcher,
 ) {
-  require search.describes(seen, line)
-  require every id, phrase in search.phrases { before.seen(id) == count_in(lines, phrase) }
+  require search.describes(sightings, line)
+  require every id, phrase in search.phrases { before.fault_count(id) == count_in(lines, phrase) }
   require every id: PhraseId {
-    after.seen(id) == before.seen(id) + seen.faults.count(fault => fault.phrase == id)
+    after.fault_count(id)
+      == before.fault_count(id) + sightings.faults.count(fault => fault.phrase == id)
   }
 
-  claim every id, phrase in search.phrases { after.seen(id) == count_in(lines + [line], phrase) }
+  claim every id, phrase in search.phrases {
+    after.fault_count(id) == count_in(lines + [line], phrase)
+  }
 
   prove every id in 0..search.phrases.size {
-    seen.faults.count(fault => fault.phrase == id) == matcher.starts_of(seen.faults, id).size
+    sightings.faults.count(fault => fault.phrase == id)
+      == matcher.starts_of(sightings.faults, id).size
   }
 }
 
@@ -278,24 +282,28 @@ proof fn standing_follows(
   standing: [Fault],
   lines: [List<u8>],
   line: Line,
-  seen: Sightings,
+  sightings: Sightings,
   ended: [Run],
   search: Matcher,
 ) {
-  require are_counted(standing, lines, search), search.describes(seen, line.text)
+  require are_counted(standing, lines, search), search.describes(sightings, line.text)
   require are_new_runs(ended, lines, line.text, search.tests), line.offset == rules.size_of(lines)
   claim are_counted(
-    ledger.left_by(ended, search.tests, standing + seen.faults.map(fault => line.place(fault))),
+    ledger.left_by(
+      ended,
+      search.tests,
+      standing + sightings.faults.map(fault => line.place(fault)),
+    ),
     lines + [line.text],
     search,
   )
 
-  added = seen.faults.map(fault => line.place(fault))
+  added = sightings.faults.map(fault => line.place(fault))
   prove every id, phrase in search.phrases {
     starts_of(ledger.left_by(ended, search.tests, standing + added), id)
       == rules.counted_starts(lines + [line.text], search.tests, id, phrase)
   } by {
-    placing_shifts_starts(line, seen.faults, id)
+    placing_shifts_starts(line, sightings.faults, id)
     prove starts_of(standing + added, id)
       == rules.counted_starts(lines, search.tests, id, phrase)
         + rules.shifted(matcher.unexcused_starts(phrase, line.text), rules.size_of(lines))
@@ -333,16 +341,16 @@ proof fn misses_follow(
   after: Misses,
   lines: [List<u8>],
   line: [u8],
-  seen: Sightings,
+  sightings: Sightings,
   ended: [Run],
   search: Matcher,
 ) {
   require not search.tests.is_empty(), Int.min_value() <= rules.size_of(lines) <= Int.max_value()
   require tracks_misses(before, lines, search),
-    search.describes(seen, line),
+    search.describes(sightings, line),
     are_new_runs(ended, lines, line, search.tests)
-  require after.adds_matches(before, seen.matches, rules.size_of(lines))
-  require after.adds_misses(before, seen.matches, rules.size_of(lines), ended, search.tests)
+  require after.adds_matches(before, sightings.matches, rules.size_of(lines))
+  require after.adds_misses(before, sightings.matches, rules.size_of(lines), ended, search.tests)
   claim tracks_misses(after, lines + [line], search)
 
   prove every id, phrase in search.phrases {
@@ -351,7 +359,7 @@ proof fn misses_follow(
         == any start in rules.match_starts(lines + [line], phrase) { start >= begin }
     }
   } by {
-    a_match_is_old_or_new(lines, line, seen.matches, id, phrase, start => start >= begin)
+    a_match_is_old_or_new(lines, line, sightings.matches, id, phrase, start => start >= begin)
   }
 
   prove every id, phrase in search.phrases {
@@ -360,7 +368,7 @@ proof fn misses_follow(
         == (listed.expects.has(id) and rules.has_miss(lines + [line], listed, phrase))
     }
   } by {
-    a_miss_is_old_or_new(before, lines, line, seen.matches, ended, test_id, listed, id, phrase)
+    a_miss_is_old_or_new(before, lines, line, sightings.matches, ended, test_id, listed, id, phrase)
   }
 }
 
@@ -464,7 +472,7 @@ proof fn the_end_follows(
   require are_tracked(book, pairing, missed, lines, search)
   claim every id, phrase in search.phrases {
     book.tally.counted(id) == rules.counted_starts(lines, search.tests, id, phrase).size
-      and book.seen(id) == count_in(lines, phrase)
+      and book.fault_count(id) == count_in(lines, phrase)
   }
 
   claim rules.has_lapse(lines, search.tests, search.phrases)

@@ -1,14 +1,14 @@
 // Why the matches that are left in a line are those that the spec's rule leaves.
 part of matcher
 
-pub spec fn Matcher.is_whole_phrase(self, fault: Match) -> Bool {
-  fault.phrase < @phrases.size and fault.end == fault.start + @phrases[fault.phrase].text.size
+pub spec fn Matcher.is_whole_phrase(self, each: Match) -> Bool {
+  each.phrase < @phrases.size and each.end == each.start + @phrases[each.phrase].text.size
 }
 
-spec fn Matcher.are_faults_of(self, hits: [Hit], faults: [Match]) -> Bool {
-  (every fault in faults { @is_whole_phrase(fault) }) and every id, phrase in @phrases {
+spec fn Matcher.are_matches_of(self, hits: [Hit], matches: [Match]) -> Bool {
+  (every each in matches { @is_whole_phrase(each) }) and every id, phrase in @phrases {
     every needle, text in @texts {
-      if text == phrase.text { starts_of(faults, id) == hit_starts(hits, needle, text) }
+      if text == phrase.text { starts_of(matches, id) == hit_starts(hits, needle, text) }
     }
   }
 }
@@ -27,19 +27,19 @@ spec fn Matcher.is_context_at(self, hit: Hit, context: Match) -> Bool {
     and context.start == hit.end - @texts[hit.needle].size
 }
 
-spec fn faults_for(roles: [Role], start: Int, end: Int) -> [Match] {
+spec fn matches_for(roles: [Role], start: Int, end: Int) -> [Match] {
   require Int.min_value() <= start <= end <= Int.max_value()
   claim every each in result {
-    each.start == start and each.end == end and roles.has(:fault(each.phrase))
+    each.start == start and each.end == end and roles.has(:phrase(each.phrase))
   }
 
   claim every id: PhraseId {
-    result.count(each => each.phrase == id) == roles.count_of(:fault(id))
+    result.count(each => each.phrase == id) == roles.count_of(:phrase(id))
   }
 
   last = roles.last() else return []
-  faults_for(roles[..roles.size - 1], start, end)
-    + if last is :fault(phrase) { [Match { phrase, start, end }] } else { [] }
+  matches_for(roles[..roles.size - 1], start, end)
+    + if last is :phrase(phrase) { [Match { phrase, start, end }] } else { [] }
 }
 
 spec fn contexts_for(roles: [Role], start: Int, end: Int) -> [Match] {
@@ -58,20 +58,22 @@ spec fn Matcher.starts_at(self, hit: Hit, start: Int) -> Bool {
   0 <= hit.needle < @texts.size and start == hit.end - @texts[hit.needle].size
 }
 
-proof fn one_more_hit_of_faults(
+proof fn one_more_hit_of_matches(
   search: Matcher,
   hits: [Hit],
   hit: Hit,
   start: Int,
-  faults: [Match],
+  matches: [Match],
 ) {
-  require Int.min_value() <= start, search.starts_at(hit, start), search.are_faults_of(hits, faults)
-  claim search.are_faults_of(
+  require Int.min_value() <= start,
+    search.starts_at(hit, start),
+    search.are_matches_of(hits, matches)
+  claim search.are_matches_of(
     hits + [hit],
-    faults + faults_for(search.roles[hit.needle], start, hit.end),
+    matches + matches_for(search.roles[hit.needle], start, hit.end),
   )
 
-  added = faults_for(search.roles[hit.needle], start, hit.end)
+  added = matches_for(search.roles[hit.needle], start, hit.end)
   prove every id, phrase in search.phrases {
     starts_of(added, id) == if phrase.text == search.texts[hit.needle] { [start] } else { [] }
   } by {
@@ -88,7 +90,7 @@ proof fn sightings_follow_the_rules(
   faults: List<Match>,
   banners: List<Banner>,
 ) {
-  require are_all_hits(hits, search.texts, line), search.are_faults_of(hits, matches)
+  require are_all_hits(hits, search.texts, line), search.are_matches_of(hits, matches)
   require search.are_contexts_of(hits, contexts), search.are_banners_of(hits, banners)
   require excuses.are_ordered(matches), runs.are_in_order(banners)
   require faults == matches.filter(each => not excuses.is_excused(each, contexts))
@@ -100,7 +102,7 @@ proof fn sightings_follow_the_rules(
 }
 
 proof fn matches_are_in_the_line(search: Matcher, line: [u8], hits: [Hit], matches: [Match]) {
-  require are_all_hits(hits, search.texts, line), search.are_faults_of(hits, matches)
+  require are_all_hits(hits, search.texts, line), search.are_matches_of(hits, matches)
   claim every id, phrase in search.phrases {
     starts_of(matches, id) == occurrences(phrase.text, line)
   }
@@ -114,49 +116,49 @@ proof fn excuses_follow_the_rule(
   search: Matcher,
   line: [u8],
   hits: [Hit],
-  faults: [Match],
+  matches: [Match],
   contexts: [Match],
 ) {
   require are_all_hits(hits, search.texts, line)
-  require search.are_faults_of(hits, faults), search.are_contexts_of(hits, contexts)
+  require search.are_matches_of(hits, matches), search.are_contexts_of(hits, contexts)
   claim every id, phrase in search.phrases {
-    starts_of(faults.filter(fault => not excuses.is_excused(fault, contexts)), id)
+    starts_of(matches.filter(each => not excuses.is_excused(each, contexts)), id)
       == unexcused_starts(phrase, line)
   }
 
-  prove every fault in faults {
-    excuses.is_excused(fault, contexts)
-      == is_in_context(search.phrases[fault.phrase], line, fault.start)
+  prove every each in matches {
+    excuses.is_excused(each, contexts)
+      == is_in_context(search.phrases[each.phrase], line, each.start)
   } by {
-    excused_means_in_context(search, line, hits, contexts, fault)
+    excused_means_in_context(search, line, hits, contexts, each)
   }
 
   prove every id, phrase in search.phrases {
-    starts_of(faults.filter(fault => not excuses.is_excused(fault, contexts)), id)
+    starts_of(matches.filter(each => not excuses.is_excused(each, contexts)), id)
       == unexcused_starts(phrase, line)
   } by {
-    filter_by_start(faults, contexts, id, phrase, line)
+    filter_by_start(matches, contexts, id, phrase, line)
   }
 }
 
 proof fn filter_by_start(
-  faults: [Match],
+  matches: [Match],
   contexts: [Match],
   id: PhraseId,
   phrase: Phrase,
   line: [u8],
 ) {
-  require every fault in faults {
-    if fault.phrase == id {
-      excuses.is_excused(fault, contexts) == is_in_context(phrase, line, fault.start)
+  require every each in matches {
+    if each.phrase == id {
+      excuses.is_excused(each, contexts) == is_in_context(phrase, line, each.start)
     }
   }
 
-  claim starts_of(faults.filter(fault => not excuses.is_excused(fault, contexts)), id)
-    == starts_of(faults, id).filter(start => not is_in_context(phrase, line, start))
+  claim starts_of(matches.filter(each => not excuses.is_excused(each, contexts)), id)
+    == starts_of(matches, id).filter(start => not is_in_context(phrase, line, start))
 
-  if faults.size > 0 {
-    filter_by_start(faults[..faults.size - 1], contexts, id, phrase, line)
+  if matches.size > 0 {
+    filter_by_start(matches[..matches.size - 1], contexts, id, phrase, line)
   }
 }
 
@@ -165,21 +167,21 @@ proof fn excused_means_in_context(
   line: [u8],
   hits: [Hit],
   contexts: [Match],
-  fault: Match,
+  found: Match,
 ) {
   require are_all_hits(hits, search.texts, line), search.are_contexts_of(hits, contexts)
-  require search.is_whole_phrase(fault)
-  claim excuses.is_excused(fault, contexts)
-    == is_in_context(search.phrases[fault.phrase], line, fault.start)
+  require search.is_whole_phrase(found)
+  claim excuses.is_excused(found, contexts)
+    == is_in_context(search.phrases[found.phrase], line, found.start)
 
-  phrase = search.phrases[fault.phrase]
+  phrase = search.phrases[found.phrase]
 
   // Each context that was found is really in the line.
   prove every context in contexts {
-    if context.phrase == fault.phrase
-        and context.start <= fault.start
-        and fault.end <= context.end {
-      is_in_context(phrase, line, fault.start)
+    if context.phrase == found.phrase
+        and context.start <= found.start
+        and found.end <= context.end {
+      is_in_context(phrase, line, found.start)
     }
   } by {
     prove any hit in hits { search.is_context_at(hit, context) }
@@ -192,13 +194,13 @@ proof fn excused_means_in_context(
   // And each one that's in the line was found.
   prove every needle, text in search.texts {
     every at in occurrences(text, line) {
-      if phrase.benign.has(text) and at <= fault.start and fault.end <= at + text.size {
-        excuses.is_excused(fault, contexts)
+      if phrase.benign.has(text) and at <= found.start and found.end <= at + text.size {
+        excuses.is_excused(found, contexts)
       }
     }
   } by {
     if hits.first_where(hit => hit.needle == needle and hit.end == at + text.size) is some(hit) {
-      context = Match { phrase: fault.phrase, start: at, end: hit.end }
+      context = Match { phrase: found.phrase, start: at, end: hit.end }
       prove if phrase.benign.has(text) { search.is_context_at(hit, context) }
     }
   }
