@@ -1,10 +1,10 @@
 // Reads one board's log a line at a time, and gives the board its verdict.
 import ./catalog { Phrase, PhraseId, Severity, Test }
-import ./excuses
 import ./findings { Finding, Window }
 import ./ledger { Fault, Ledger, Line }
 import ./matcher { Matcher, Sightings }
 import ./misses { Misses }
+import ./positions { Match, are_in_order }
 import ./rules
 import ./runs { Lapse, Pairing, Run }
 import ./stamps

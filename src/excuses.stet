@@ -1,8 +1,6 @@
 // Decides which matches of phrases their benign contexts excuse.
 import ./catalog { PhraseId }
-
-// The bytes from `start` up to `end` of a line, where a phrase or one of its contexts was found.
-pub data Match { phrase: PhraseId, start: Int, end: Int }
+import ./positions { Match, are_in_order }
 
 pub spec fn is_excused(found: Match, contexts: [Match]) -> Bool {
   any context in contexts {
@@ -10,13 +8,9 @@ pub spec fn is_excused(found: Match, contexts: [Match]) -> Bool {
   }
 }
 
-fn is_in_order(matches: [Match]) -> Bool {
-  every i in 1..matches.size { matches[i - 1].end <= matches[i].end }
-}
-
 // Returns the faults: the matches that don't lie wholly inside a context of their own phrase.
 pub fn unexcused(matches: [Match], contexts: [Match]) -> List<Match> {
-  require is_in_order(matches), is_in_order(contexts)
+  proved require are_in_order(matches, each => each.end), are_in_order(contexts, each => each.end)
   claim result == matches.filter(found => not is_excused(found, contexts))
 
   if contexts.is_empty() { return copy matches }
@@ -58,25 +52,4 @@ spec fn has_earliest_starts(earliest: Map<PhraseId, Int>, contexts: [Match], fro
     and (every phrase, start in earliest {
       any i in from..contexts.size { contexts[i].phrase == phrase and contexts[i].start == start }
     })
-}
-
-pub spec fn are_ordered(matches: [Match]) -> Bool {
-  every j in 0..matches.size {
-    every i in 0..j { matches[i].end <= matches[j].end }
-  }
-}
-
-// The matches lie in a line of this size, in the order of their ends.
-pub spec fn are_within(matches: [Match], size: Int) -> Bool {
-  are_ordered(matches) and every each in matches { 0 <= each.start <= each.end <= size }
-}
-
-// Returns the position of the first match, from `from` on, that ends after `end`.
-pub fn first_past(matches: [Match], from: Int, end: Int) -> Int {
-  require 0 <= from <= matches.size
-  claim from <= result <= matches.size
-  claim every at in from..result { matches[at].end <= end }
-  claim result == matches.size or matches[result].end > end
-
-  from + (matches[from..].find_where(each => each.end > end) else matches.size - from)
 }

@@ -6,8 +6,8 @@
 // phrases, and taking those back leaves the findings as if they had never come.
 import ./catalog { PhraseId, Test }
 import ./evidence
-import ./excuses { Match }
 import ./findings { Receipt, Tally, Window }
+import ./positions { Match, are_in_order }
 import ./runs { Run }
 
 part proofs/ledger
@@ -31,7 +31,7 @@ pub type Ledger {
   batches: Map<PhraseId, List<Batch>> = Map(),
   pub readonly standing: ProofOnly<List<Fault>> = proof_only([]),
 }
-  claim every _, batches in @batches { are_sorted(batches) }
+  claim every _, batches in @batches { are_in_order(batches, batch => batch.start) }
 
 // How many of a phrase's faults are in findings or were excused.
 pub spec fn Ledger.fault_count(self, phrase: PhraseId) -> Int {
@@ -86,8 +86,8 @@ pub spec fn left_by(ended: [Run], tests: [Test], faults: [Fault]) -> [Fault] {
 pub spec fn Ledger.is_ready_for(self, line: Line, faults: [Match], ended: [Run]) -> Bool {
   @is_balanced()
     and @ends_before(line.offset)
-    and excuses.are_within(faults, line.text.size)
-    and runs.are_ordered(ended)
+    and positions.are_within(faults, line.text.size)
+    and are_in_order(ended, run => run.end)
     and every run in ended {
       line.offset <= run.end and line.has_begun_since(run.start) and @can_go_back_to(run.start)
     }
@@ -124,7 +124,10 @@ pub fn Ledger.add_line(edit self, line: Line, faults: [Match], ended: [Run], tes
     }
 
     invariant if is_ready { @follows(old self, line) }
-    invariant if is_ready { runs.is_split_at(done, faults, line.offset, ended[..at]) }
+    invariant if is_ready {
+      positions.is_split_at(done, faults, line.offset, ended[..at])
+    }
+
     invariant if is_ready {
       @standing == left_by(
         ended[..at],
@@ -133,7 +136,7 @@ pub fn Ledger.add_line(edit self, line: Line, faults: [Match], ended: [Run], tes
       )
     }
 
-    next = excuses.first_past(faults, done, run.end - line.offset)
+    next = positions.first_past(faults, done, run.end - line.offset)
     spec before = old @standing + faults[..done].map(fault => line.place(fault))
     spec added = faults[done..next].map(fault => line.place(fault))
     @add_all(line, faults[done..next])
@@ -219,7 +222,10 @@ fn Ledger.add(edit self, line: Line, fault: Match) {
 
 fn add_to_batch(edit batches: List<Batch>, start: Int, receipt: Receipt, latest_begin: Int) {
   require batches.is_empty() or batches[batches.size - 1].start <= start
-  claim if are_sorted(old batches) { are_sorted(batches) }
+  claim if are_in_order(old batches, batch => batch.start) {
+    are_in_order(batches, batch => batch.start)
+  }
+
   claim every limit: Int {
     if start < limit and (old batches).all(batch => batch.start < limit) {
       batches.all(batch => batch.start < limit)
@@ -272,7 +278,7 @@ fn Ledger.excuse(edit self, phrase: PhraseId, begin: Int) {
 
 // Returns how many faults were in the batches that it took back.
 fn take_back(edit tally: Tally, edit batches: List<Batch>, phrase: PhraseId, begin: Int) -> Size {
-  proved require are_sorted(batches)
+  proved require are_in_order(batches, batch => batch.start)
   claim tally.window == old tally.window and result == held_from(old batches, begin)
   claim every each: PhraseId {
     tally.counted(each) == (old tally).counted(each) - if each == phrase { result } else { 0 }

@@ -1,7 +1,8 @@
 // Searches a line for all of a catalog's phrases, benign contexts and banners in one pass.
 import extra/multi_search
 import ./catalog { Catalog, Phrase, PhraseId, Test, TestId }
-import ./excuses { Match }
+import ./excuses
+import ./positions { Match, are_in_order }
 import ./rules { Mark }
 import ./runs { Banner }
 
@@ -188,15 +189,15 @@ fn Matcher.hits_in(self, line: [u8]) -> List<Hit> {
 
 // The sightings are just those that the rules call for.
 pub spec fn Matcher.describes(self, sightings: Sightings, line: [u8]) -> Bool {
-  excuses.are_within(sightings.matches, line.size)
-    and excuses.are_within(sightings.faults, line.size)
+  positions.are_within(sightings.matches, line.size)
+    and positions.are_within(sightings.faults, line.size)
     and (every each in sightings.matches { @is_whole_phrase(each) })
     and (every each in sightings.faults { @is_whole_phrase(each) })
     and (every id, phrase in @phrases {
       starts_of(sightings.matches, id) == occurrences(phrase.text, line)
         and starts_of(sightings.faults, id) == unexcused_starts(phrase, line)
     })
-    and runs.are_in_order(sightings.banners)
+    and are_in_order(sightings.banners, banner => banner.end)
     and (every banner in sightings.banners { 0 <= banner.start <= banner.end <= line.size })
     and every id, listed in @tests {
       runs.marks_of(sightings.banners, id) == rules.marks_before(line.size, line, listed)
@@ -228,12 +229,15 @@ fn Matcher.sort_by_role(self, hits: [Hit]) -> (List<Match>, List<Match>, List<Ba
   require every at in 1..hits.size { hits[at - 1].end <= hits[at].end }
   claim @are_matches_of(hits, result.0) and @are_contexts_of(hits, result.1)
   claim @are_banners_of(hits, result.2)
-  claim excuses.are_ordered(result.0) and runs.are_in_order(result.2)
+  claim are_in_order(result.0, each => each.end)
+    and are_in_order(result.1, each => each.end)
+    and are_in_order(result.2, banner => banner.end)
 
   var matches = List<Match>(), contexts = List<Match>(), banners = List<Banner>()
   for at, hit in hits {
     invariant @are_contexts_of(hits[..at], contexts)
     invariant every each in matches { at > 0 and each.end <= hits[at - 1].end }
+    invariant every context in contexts { at > 0 and context.end <= hits[at - 1].end }
     invariant every banner in banners { at > 0 and banner.end <= hits[at - 1].end }
 
     start = hit.end - @texts[hit.needle].size

@@ -1,6 +1,6 @@
 // Counts the runs that don't cause a phrase that they're expected to.
 import ./catalog { PhraseId, Test, TestId }
-import ./excuses { Match }
+import ./positions { Match, are_in_order }
 import ./runs { Count, Lapse, Run }
 
 // `latest` has the start of each phrase's latest match, whether or not anything excuses it.
@@ -72,18 +72,18 @@ pub fn Misses.new() -> Misses {
 // order of their ends.
 pub fn Misses.add_line(edit self, matches: [Match], offset: Int, ended: [Run], tests: [Test]) {
   claim @adds_matches(old self, matches, offset)
-  claim if excuses.are_ordered(matches) and runs.are_ordered(ended) {
+  claim if are_in_order(matches, each => each.end) and are_in_order(ended, run => run.end) {
     @adds_misses(old self, matches, offset, ended, tests)
   }
 
-  spec is_ordered = excuses.are_ordered(matches) and runs.are_ordered(ended)
+  spec is_ordered = are_in_order(matches, each => each.end) and are_in_order(ended, run => run.end)
   var done = 0
   for at, run in ended {
     invariant 0 <= done <= matches.size and @adds_matches(old self, matches[..done], offset)
-    invariant if is_ordered { runs.is_split_at(done, matches, offset, ended[..at]) }
+    invariant if is_ordered { positions.is_split_at(done, matches, offset, ended[..at]) }
     invariant if is_ordered { @adds_misses(old self, matches, offset, ended[..at], tests) }
 
-    next = excuses.first_past(matches, done, run.end - offset)
+    next = positions.first_past(matches, done, run.end - offset)
     @add_matches(matches[done..next], offset)
     prove if is_ordered {
       every phrase: PhraseId {

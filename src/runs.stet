@@ -2,7 +2,7 @@
 //
 // A run may span lines, so its positions count bytes from the start of the log as it's scanned.
 import ./catalog { PhraseId, Test, TestId }
-import ./excuses { Match }
+import ./positions { are_in_order }
 import ./rules { Mark, Span }
 
 // The bytes from `start` up to `end` of a line, where one of a test's banners was found.
@@ -98,7 +98,7 @@ pub fn Pairing.add_line(edit self, banners: [Banner], offset: Int, line_number: 
     any banner in banners { run.end == offset + banner.end }
   }
 
-  claim if are_in_order(banners) { are_ordered(result) }
+  claim if are_in_order(banners, banner => banner.end) { are_in_order(result, run => run.end) }
 
   var ended = List<Run>()
   for at, banner in banners {
@@ -115,7 +115,7 @@ pub fn Pairing.add_line(edit self, banners: [Banner], offset: Int, line_number: 
       any done in 0..at { run.end == offset + banners[done].end }
     }
 
-    invariant if are_in_order(banners) { are_ordered(ended) }
+    invariant if are_in_order(banners, banner => banner.end) { are_in_order(ended, run => run.end) }
 
     placed = Banner { ..banner, start: offset + banner.start, end: offset + banner.end }
     if @add(placed, line_number) is some(run) { ended.push(run) }
@@ -131,18 +131,6 @@ pub fn Pairing.add_line(edit self, banners: [Banner], offset: Int, line_number: 
 
 pub spec fn Pairing.may_begin_at(self, start: Int, banners: [Banner], offset: Int) -> Bool {
   @is_open_at(start) or any banner in banners { start == offset + banner.start }
-}
-
-pub spec fn are_in_order(banners: [Banner]) -> Bool {
-  every j in 0..banners.size {
-    every i in 0..j { banners[i].end <= banners[j].end }
-  }
-}
-
-pub spec fn are_ordered(ended: [Run]) -> Bool {
-  every j in 0..ended.size {
-    every i in 0..j { ended[i].end <= ended[j].end }
-  }
 }
 
 // Takes a banner that's been moved to its place in the log, and returns the run that it ends.
@@ -222,14 +210,6 @@ fn Pairing.broken_begins(self, id: TestId) -> Count? {
   begin = @open.get(id) else return @broken.get(id)
   earlier = @broken.get(id) else Count { first_line: begin.line_number }
   Count { ..earlier, times: earlier.times + 1 }
-}
-
-// Of the matches in a line that starts at `offset`, just the first `done` end by the last run's
-// end.
-pub spec fn is_split_at(done: Int, matches: [Match], offset: Int, ended: [Run]) -> Bool {
-  every at, each in matches {
-    (at < done) == (ended.size > 0 and offset + each.end <= ended[ended.size - 1].end)
-  }
 }
 
 pub proof fn adds_to_any_history(

@@ -155,7 +155,7 @@ spec fn starts_before(limit: Int, text: [u8], line: [u8]) -> [Int] {
 proof fn banners_follow_the_rule(search: Matcher, line: [u8], hits: [Hit], banners: [Banner]) {
   require are_all_hits(hits, search.texts, line),
     search.are_banners_of(hits, banners),
-    runs.are_in_order(banners)
+    are_in_order(banners, banner => banner.end)
   claim every banner in banners { 0 <= banner.start <= banner.end <= line.size }
   claim every id, listed in search.tests {
     runs.marks_of(banners, id) == rules.marks_before(line.size, line, listed)
@@ -177,7 +177,7 @@ proof fn banners_follow_the_rule(search: Matcher, line: [u8], hits: [Hit], banne
 proof fn one_test_follows_the_rule(banners: [Banner], id: TestId, line: [u8], listed: Test) {
   require banner_starts(banners, id, true) == occurrences(listed.begin, line)
   require banner_starts(banners, id, false) == occurrences(listed.end, line)
-  require runs.are_in_order(banners)
+  require are_in_order(banners, banner => banner.end)
   require every banner in banners { banner.test != id or is_real(banner.mark(), line, listed) }
   claim runs.marks_of(banners, id) == rules.marks_before(line.size, line, listed)
 

@@ -65,7 +65,7 @@ spec fn tracks_misses(missed: Misses, lines: [List<u8>], search: Matcher) -> Boo
 
 // These are the runs that end in the line.
 spec fn are_new_runs(ended: [Run], lines: [List<u8>], line: [u8], tests: [Test]) -> Bool {
-  runs.are_ordered(ended)
+  are_in_order(ended, run => run.end)
     and (every run in ended { run.end >= rules.size_of(lines) })
     and every id, listed in tests {
       rules.runs_in(lines + [line], listed)
@@ -312,7 +312,7 @@ proof fn standing_follows(
   }
 }
 
-proof fn placing_shifts_starts(line: Line, faults: [excuses.Match], id: PhraseId) {
+proof fn placing_shifts_starts(line: Line, faults: [Match], id: PhraseId) {
   claim starts_of(faults.map(fault => line.place(fault)), id)
     == rules.shifted(matcher.starts_of(faults, id), line.offset)
 }
@@ -375,7 +375,7 @@ proof fn misses_follow(
 proof fn a_match_is_old_or_new(
   lines: [List<u8>],
   line: [u8],
-  matches: [excuses.Match],
+  matches: [Match],
   id: PhraseId,
   phrase: Phrase,
   is_wanted: fn(Int) -> Bool,
@@ -404,7 +404,7 @@ proof fn a_miss_is_old_or_new(
   before: Misses,
   lines: [List<u8>],
   line: [u8],
-  matches: [excuses.Match],
+  matches: [Match],
   ended: [Run],
   test_id: Size,
   listed: Test,

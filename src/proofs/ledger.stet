@@ -1,12 +1,6 @@
 // Why taking back a phrase's latest faults leaves just those that no run holds.
 part of ledger
 
-spec fn are_sorted(batches: [Batch]) -> Bool {
-  every j in 0..batches.size {
-    every i in 0..j { batches[i].start <= batches[j].start }
-  }
-}
-
 spec fn Ledger.batches_of(self, phrase: PhraseId) -> [Batch] { @batches.get(phrase) else [] }
 
 spec fn held_from(batches: [Batch], begin: Int) -> Int {

@@ -92,7 +92,7 @@ proof fn sightings_follow_the_rules(
 ) {
   require are_all_hits(hits, search.texts, line), search.are_matches_of(hits, matches)
   require search.are_contexts_of(hits, contexts), search.are_banners_of(hits, banners)
-  require excuses.are_ordered(matches), runs.are_in_order(banners)
+  require are_in_order(matches, each => each.end), are_in_order(banners, banner => banner.end)
   require faults == matches.filter(each => not excuses.is_excused(each, contexts))
   claim search.describes(Sightings { matches, faults, banners }, line)
 
