@@ -238,7 +238,7 @@ test "a match in two runs of one test is excused once" {
   // A match that straddles the two is in neither.
   expect log.findings.map(finding => Int(finding.phrase)) == [1]
   expect log.lapses
-    == [Lapse { test_name: "t", missed: 1, count: Count { times: 2, first_line: 1 } }]
+    == [Lapse { test_name: "t", kind: :miss(1), count: Count { times: 2, first_line: 1 } }]
 }
 
 test "a run with several matches leaves a storm as it was before the first" {
@@ -303,7 +303,7 @@ fn model_lapses(wanted: Catalog, log: Str) -> List<Lapse> {
     found = model_runs(listed, log)
     if found.broken_starts.first() is some(first) {
       count = Count { times: found.broken_starts.size, first_line: line_at(log, first) }
-      broken.push(Lapse { test_name: listed.name, missed: none, count })
+      broken.push(Lapse { test_name: listed.name, kind: :broken_begin, count })
     }
 
     for id in listed.expects {
@@ -311,7 +311,7 @@ fn model_lapses(wanted: Catalog, log: Str) -> List<Lapse> {
       empty = found.whole.filter(run => not matches.any(span => run.holds(span)))
       first = empty.first() else continue
       count = Count { times: empty.size, first_line: line_at(log, first.start) }
-      missed.push(Lapse { test_name: listed.name, missed: id, count })
+      missed.push(Lapse { test_name: listed.name, kind: :miss(id), count })
     }
   }
 

@@ -146,7 +146,7 @@ pub fn Misses.lapses(self, tests: [Test]) -> List<Lapse> {
           and every done in listed.expects[..at] { not @has_missed(id, done) })
 
       count = @counts.get((id, phrase)) else continue
-      lapses.push(Lapse { test_name: listed.name, missed: phrase, count })
+      lapses.push(Lapse { test_name: listed.name, kind: :miss(phrase), count })
     }
   }
 

@@ -101,7 +101,11 @@ fn notes(log: Board, phrases: [Phrase]) -> List<Text> {
   }
 
   for lapse in log.lapses {
-    what = lapse.missed.map(id => "cause {phrases[id].text}") else "end"
+    what = match lapse.kind {
+      :broken_begin => "end"
+      :miss(id) => "cause {phrases[id].text}"
+    }
+
     count = "{lapse.count.times}x from line {lapse.count.first_line}"
     lines.push("  note: {lapse.test_name} didn't {what}, {count}")
   }

@@ -16,8 +16,10 @@ pub data Run { test: TestId, start: Int, end: Int, line_number: Int }
 // How many of a test's begins went wrong in one way, and the line of the first.
 pub data Count { times: Int = 0, first_line: Int }
 
-// A test's runs that didn't cause the `missed` phrase, or if that's none, its broken begins.
-pub data Lapse { test_name: Text, missed: PhraseId?, count: Count }
+// What can go wrong with a test: a begin is broken, or a run doesn't cause an expected phrase.
+pub type LapseKind = broken_begin | miss(PhraseId)
+
+pub data Lapse { test_name: Text, kind: LapseKind, count: Count }
 
 // `open` has each test whose latest banner is a begin, and `broken` counts the begins that another
 // begin followed.
@@ -192,7 +194,7 @@ pub fn Pairing.lapses(self, tests: [Test]) -> List<Lapse> {
   var lapses = List<Lapse>()
   for id, listed in tests {
     if @broken_begins(id) is some(count) {
-      lapses.push(Lapse { test_name: listed.name, missed: none, count })
+      lapses.push(Lapse { test_name: listed.name, kind: :broken_begin, count })
     }
   }
 
