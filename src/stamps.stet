@@ -1,8 +1,8 @@
 // Reads the timestamp that a console server puts at the start of a line.
 import time
 
-// Serial consoles often leave a CR or a NUL after the end of the line before.
-const lead_in = ascii_set_where(byte => byte is 0 | '\t' | '\r' | ' ' | '[')
+// Serial consoles often leave a CR after the end of the line before.
+const lead_in = ascii_set_where(byte => byte is '\t' | '\r' | ' ' | '[')
 const digits = ascii_set("0123456789")
 
 // The years 0 to 9999, which are all that the report can print.

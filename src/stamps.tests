@@ -10,13 +10,18 @@ test "reads the usual ways to write one time" {
     "2027-01-06 08:00:00, boot",
     "2027-01-06 08:00:00 -12 V rail",
     "[2027-01-06 08:00:00] boot",
-    "\r\u{0} [2027-01-06T08:00:00.000] boot",
+    "\r [2027-01-06T08:00:00.000] boot",
     "2027-01-06T09:00:00+01 boot",
     "2027-01-06T13:30:00+05:30 boot",
     "2027-01-05T23:30:00.0-0830 boot",
   )
 
   expect in_utc(line) == "2027-01-06T08:00:00.000Z"
+}
+
+test "a CR or a NUL that's left from the line before doesn't hide a time" with scenarios {
+  run = triage(faults, [("odd", "\r\u{0} [2027-01-06T08:00:00.000] reboot")])
+  expect run.stdout.contains("  info  2027-01-06T08:00:00Z  1x  line 1  reboot\n")
 }
 
 expect in_utc("2027-01-06 08:00:00,25 boot") == "2027-01-06T08:00:00.250Z"
