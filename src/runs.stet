@@ -30,7 +30,8 @@ pub type Pairing {
 }
   claim every _, begin in @open { @latest_begin is some(latest) and begin.start <= latest }
 
-// Any number of one test's banners.
+// One test's banners so far. `every marks: List<Mark>` would cover only the lists that fit in
+// memory, and the rules put no limit on a log. A list in a spec record can be any size.
 pub spec data History { marks: List<Mark> }
 
 pub spec fn Banner.mark(self) -> Mark { Mark { is_begin: @is_begin, start: @start, end: @end } }
@@ -212,20 +213,4 @@ fn Pairing.broken_begins(self, id: TestId) -> Count? {
   begin = @open.get(id) else return @broken.get(id)
   earlier = @broken.get(id) else Count { first_line: begin.line_number }
   Count { ..earlier, times: earlier.times + 1 }
-}
-
-pub proof fn adds_to_any_history(
-  before: Pairing,
-  after: Pairing,
-  banners: [Banner],
-  offset: Int,
-  ended: [Run],
-  id: TestId,
-  earlier: History,
-) {
-  require after.adds_banners(before, banners, offset, ended), before.has_seen(id, earlier.marks)
-
-  spec marks = earlier.marks + rules.moved(marks_of(banners, id), offset)
-  claim after.has_seen(id, marks)
-    and rules.runs_among(marks) == rules.runs_among(earlier.marks) + spans_of(ended, id)
 }

@@ -20,7 +20,7 @@ proof fn one_more_test(
   tests: [Test],
   listed: Test,
 ) {
-  require are_roles_for(before, phrases, tests), tests.size < 1 << 56
+  require are_roles_for(before, phrases, tests)
   require every text: Text {
     after.has(text) == (before.has(text) or text == listed.begin or text == listed.end)
       and roles_at(after, text)
@@ -72,6 +72,7 @@ spec fn Matcher.are_banners_of(self, hits: [Hit], banners: [Banner]) -> Bool {
   }
 }
 
+// The `require` is there because a proof's numbers have no limit, and a Banner's have 64 bits.
 spec fn banners_for(roles: [Role], start: Int, end: Int) -> [Banner] {
   require Int.min_value() <= start <= end <= Int.max_value()
   claim every each in result {

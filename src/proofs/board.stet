@@ -120,16 +120,6 @@ proof fn banners_follow(
     after.has_seen(id, rules.marks_in(lines + [line], listed))
       and rules.runs_in(lines + [line], listed)
         == rules.runs_in(lines, listed) + runs.spans_of(ended, id)
-  } by {
-    runs.adds_to_any_history(
-      before,
-      after,
-      sightings.banners,
-      rules.size_of(lines),
-      ended,
-      id,
-      runs.History { marks: rules.marks_in(lines, listed) },
-    )
   }
 }
 
@@ -262,7 +252,7 @@ proof fn a_run_is_old_or_new(
   phrase: Phrase,
   start: Int,
 ) {
-  require are_new_runs(ended, lines, line, tests), tests.size <= 1 << 56
+  require are_new_runs(ended, lines, line, tests)
   claim rules.is_in_own_run(lines + [line], tests, id, phrase, start)
     == (rules.is_in_own_run(lines, tests, id, phrase, start)
       or is_in_new_run(ended, tests, id, phrase, start))
@@ -345,7 +335,7 @@ proof fn misses_follow(
   ended: [Run],
   search: Matcher,
 ) {
-  require not search.tests.is_empty(), Int.min_value() <= rules.size_of(lines) <= Int.max_value()
+  require not search.tests.is_empty()
   require tracks_misses(before, lines, search),
     search.describes(sightings, line),
     are_new_runs(ended, lines, line, search.tests)

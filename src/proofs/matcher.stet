@@ -27,6 +27,7 @@ spec fn Matcher.is_context_at(self, hit: Hit, context: Match) -> Bool {
     and context.start == hit.end - @texts[hit.needle].size
 }
 
+// The `require` is there because a proof's numbers have no limit, and a Match's have 64 bits.
 spec fn matches_for(roles: [Role], start: Int, end: Int) -> [Match] {
   require Int.min_value() <= start <= end <= Int.max_value()
   claim every each in result {
