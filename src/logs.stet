@@ -2,11 +2,13 @@
 import cli
 import io
 import system
-import ./board { Board, Scan }
+import ./board { Board }
 import ./encodings
 import ./findings { Window }
 import ./matcher { Matcher }
 import ./noise
+import ./rules
+import ./scanner { Scan }
 
 const byte_order_mark = "\u{feff}"
 
@@ -33,7 +35,7 @@ pub proof fn no_pass_without_visible_text(log: Board, contents: [u8], search: Ma
 
 proof fn lines_stay_blank(bytes: [u8]) {
   require every byte in bytes { byte is not '!'..='~' }
-  claim board.are_blank(clean_lines(bytes))
+  claim rules.are_blank(clean_lines(bytes))
   decreases bytes.size
 
   end = bytes.find_or_end('\n')

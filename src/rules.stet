@@ -1,8 +1,8 @@
-// What tests mean for a whole log, in terms that only claims use.
+// What the rules mean for a whole log, in terms that only claims use.
 //
 // A position counts bytes from the start of the log's first line, with one for each line break.
 import ./catalog { Phrase, PhraseId, Test }
-import ./matcher
+import ./matcher { Matcher }
 
 pub spec data Mark { is_begin: Bool, start: Int, end: Int }
 pub spec data Span { start: Int, end: Int }
@@ -23,6 +23,11 @@ pub spec fn fault_starts(lines: [List<u8>], phrase: Phrase) -> [Int] {
   last = lines.last() else return []
   earlier = lines[..lines.size - 1]
   fault_starts(earlier, phrase) + shifted(matcher.unexcused_starts(phrase, last), size_of(earlier))
+}
+
+// How many faults of the phrase the log has, whether or not a test excuses them.
+pub spec fn count_in(lines: [List<u8>], phrase: Phrase) -> Int {
+  lines.sum(line => matcher.unexcused_starts(phrase, line).size)
 }
 
 // One test's banners, in the order in which they start.
@@ -119,4 +124,14 @@ pub spec fn has_lapse(lines: [List<u8>], tests: [Test], phrases: [Phrase]) -> Bo
     has_broken_begin(marks_in(lines, listed))
       or any id, phrase in phrases { listed.expects.has(id) and has_miss(lines, listed, phrase) }
   }
+}
+
+pub spec fn are_blank(lines: [List<u8>]) -> Bool {
+  every line in lines {
+    every byte in line { byte is not '!'..='~' }
+  }
+}
+
+pub spec fn are_unfinished(lines: [List<u8>], search: Matcher) -> Bool {
+  search.finish_text is some(text) and every line in lines { not line.contains(text) }
 }

@@ -1,5 +1,5 @@
 // Why a scan that takes one line at a time gives what the rules say of the whole log.
-part of board
+part of scanner
 
 spec fn Scan.is_ready_for(self, sightings: Sightings, line: [u8], search: Matcher) -> Bool {
   @offset == rules.size_of(@lines)
@@ -27,7 +27,7 @@ spec fn tracks_faults(book: Ledger, lines: [List<u8>], search: Matcher) -> Bool 
   book.is_balanced()
     and book.ends_before(rules.size_of(lines))
     and are_counted(book.standing, lines, search)
-    and every id, phrase in search.phrases { book.fault_count(id) == count_in(lines, phrase) }
+    and every id, phrase in search.phrases { book.fault_count(id) == rules.count_in(lines, phrase) }
 }
 
 spec fn are_counted(standing: [Fault], lines: [List<u8>], search: Matcher) -> Bool {
@@ -132,14 +132,17 @@ proof fn counts_follow(
   search: Matcher,
 ) {
   require search.describes(sightings, line)
-  require every id, phrase in search.phrases { before.fault_count(id) == count_in(lines, phrase) }
+  require every id, phrase in search.phrases {
+    before.fault_count(id) == rules.count_in(lines, phrase)
+  }
+
   require every id: PhraseId {
     after.fault_count(id)
       == before.fault_count(id) + sightings.faults.count(fault => fault.phrase == id)
   }
 
   claim every id, phrase in search.phrases {
-    after.fault_count(id) == count_in(lines + [line], phrase)
+    after.fault_count(id) == rules.count_in(lines + [line], phrase)
   }
 
   prove every id in 0..search.phrases.size {
@@ -462,7 +465,7 @@ proof fn the_end_follows(
   require are_tracked(book, pairing, missed, lines, search)
   claim every id, phrase in search.phrases {
     book.tally.counted(id) == rules.counted_starts(lines, search.tests, id, phrase).size
-      and book.fault_count(id) == count_in(lines, phrase)
+      and book.fault_count(id) == rules.count_in(lines, phrase)
   }
 
   claim rules.has_lapse(lines, search.tests, search.phrases)
@@ -477,25 +480,4 @@ proof fn the_end_follows(
   prove every id: PhraseId {
     book.standing.count(fault => fault.phrase == id) == starts_of(book.standing, id).size
   }
-}
-
-proof fn a_total_needs_a_finding(found: [Finding], id: PhraseId) {
-  require every finding in found { finding.count >= 1 }
-  claim findings.total(found, id) >= 0
-    and (findings.total(found, id) > 0) == any finding in found { finding.phrase == id }
-}
-
-proof fn faults_are_counted(lines: [List<u8>], phrase: Phrase) {
-  claim rules.fault_starts(lines, phrase).size == count_in(lines, phrase)
-
-  if lines.size > 0 { faults_are_counted(lines[..lines.size - 1], phrase) }
-}
-
-proof fn no_end_means_no_run(lines: [List<u8>], listed: Test) {
-  require every line in lines { not line.contains(listed.end) }
-  claim rules.runs_in(lines, listed).is_empty()
-  claim every mark in rules.marks_in(lines, listed) { mark.is_begin }
-
-  if lines.size > 0 { no_end_means_no_run(lines[..lines.size - 1], listed) }
-  prove every mark in rules.marks_in(lines, listed) { mark.is_begin }
 }
