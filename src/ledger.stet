@@ -21,9 +21,6 @@ pub data Line { text: [u8], number: Int, time: Duration, offset: Int, latest_beg
 // and the receipt are those of the first.
 data Batch { start: Int, receipt: Receipt, count: Size }
 
-// A fault's place in the log.
-pub spec data Fault { phrase: PhraseId, start: Int, end: Int }
-
 // `standing` lists the faults that the findings count.
 pub type Ledger {
   pub readonly tally: Tally,
@@ -33,66 +30,6 @@ pub type Ledger {
 }
   claim every _, batches in @batches { are_in_order(batches, batch => batch.start) }
 
-// How many of a phrase's faults are in findings or were excused.
-pub spec fn Ledger.fault_count(self, phrase: PhraseId) -> Int {
-  @tally.counted(phrase) + (@excused.get(phrase) else 0)
-}
-
-// The findings count just the faults that are standing.
-pub spec fn Ledger.is_balanced(self) -> Bool {
-  every phrase: PhraseId {
-    @tally.counted(phrase) == @standing.count(fault => fault.phrase == phrase)
-  }
-}
-
-// The batches from this position on hold just the faults from it on, so a run may begin there.
-pub spec fn Ledger.can_go_back_to(self, begin: Int) -> Bool {
-  every phrase: PhraseId {
-    held_from(@batches_of(phrase), begin) == standing_from(@standing, phrase, begin)
-  }
-}
-
-pub spec fn Ledger.ends_before(self, limit: Int) -> Bool {
-  (every fault in @standing { fault.start < limit and fault.end < limit })
-    and every phrase: PhraseId {
-      every batch in @batches_of(phrase) { batch.start < limit }
-    }
-}
-
-pub spec fn Line.place(self, fault: Match) -> Fault {
-  Fault { phrase: fault.phrase, start: @offset + fault.start, end: @offset + fault.end }
-}
-
-pub spec fn Line.has_begun_since(self, begin: Int) -> Bool {
-  @latest_begin is some(latest) and begin <= latest
-}
-
-pub spec fn Line.next_offset(self) -> Int { @offset + @text.size + 1 }
-
-pub spec fn is_in_a_run(fault: Fault, ended: [Run], tests: [Test]) -> Bool {
-  any run in ended {
-    run.test < tests.size
-      and tests[run.test].excuses.has(fault.phrase)
-      and run.start <= fault.start
-      and fault.end <= run.end
-  }
-}
-
-pub spec fn left_by(ended: [Run], tests: [Test], faults: [Fault]) -> [Fault] {
-  faults.filter(fault => not is_in_a_run(fault, ended, tests))
-}
-
-// The line comes after all that's been counted, and each of its runs can be taken back.
-pub spec fn Ledger.is_ready_for(self, line: Line, faults: [Match], ended: [Run]) -> Bool {
-  @is_balanced()
-    and @ends_before(line.offset)
-    and positions.are_within(faults, line.text.size)
-    and are_in_order(ended, run => run.end)
-    and every run in ended {
-      line.offset <= run.end and line.has_begun_since(run.start) and @can_go_back_to(run.start)
-    }
-}
-
 pub fn Ledger.new(window: Window) -> Ledger {
   claim result.tally.window == window and result.standing.is_empty()
   claim every phrase: PhraseId { result.fault_count(phrase) == 0 }
@@ -101,106 +38,40 @@ pub fn Ledger.new(window: Window) -> Ledger {
   Ledger { tally: Tally(window) }
 }
 
-// Takes a line's faults and the runs that end in it, each in the order of their ends.
+// Takes a line's faults and the runs that end in it, each in the order of their ends. At each run's
+// end, it counts the faults up to there, and then takes back those that the run excuses.
 pub fn Ledger.add_line(edit self, line: Line, faults: [Match], ended: [Run], tests: [Test]) {
-  claim @tally.window == old @tally.window
-  claim every phrase: PhraseId {
-    @fault_count(phrase)
-      == (old self).fault_count(phrase) + faults.count(fault => fault.phrase == phrase)
-  }
-
+  claim @has_counted(old self, faults)
   claim if (old self).is_ready_for(line, faults, ended) {
-    @follows(old self, line)
-      and @standing == left_by(ended, tests, old @standing + faults.map(fault => line.place(fault)))
+    @standing == left_by(ended, tests, old @standing + line.place_all(faults))
+      and @is_balanced()
+      and @ends_before(line.next_offset())
+      and @can_still_go_back(old self, line)
   }
 
-  spec is_ready = @is_ready_for(line, faults, ended)
   var done = 0
   for at, run in ended {
-    invariant 0 <= done <= faults.size and @tally.window == old @tally.window
-    invariant every phrase: PhraseId {
-      @fault_count(phrase)
-        == (old self).fault_count(phrase) + faults[..done].count(fault => fault.phrase == phrase)
-    }
-
-    invariant if is_ready { @follows(old self, line) }
-    invariant if is_ready {
-      positions.is_split_at(done, faults, line.offset, ended[..at])
-    }
-
-    invariant if is_ready {
-      @standing == left_by(
-        ended[..at],
-        tests,
-        old @standing + faults[..done].map(fault => line.place(fault)),
-      )
-    }
+    invariant @has_added_part_of_line(old self, line, faults, done, ended, at, tests)
 
     next = positions.first_past(faults, done, run.end - line.offset)
-    spec before = old @standing + faults[..done].map(fault => line.place(fault))
-    spec added = faults[done..next].map(fault => line.place(fault))
     @add_all(line, faults[done..next])
-    proof if is_ready {
-      prove before + added == old @standing + faults[..next].map(fault => line.place(fault))
-      later_faults_stay(ended[..at], tests, before, added)
-      prove @can_go_back_to(run.start)
-      prove every fault in before + added { fault.end <= run.end }
-      prove ended[..at + 1] == ended[..at] + [run]
-      one_more_run(ended[..at], run, tests, before + added)
-    }
-
     @excuse_all(tests[run.test].excuses, run.start)
+    proof one_more_run(old self, line, faults, done, next, ended, at, tests)
     done = next
   }
 
-  spec before = old @standing + faults[..done].map(fault => line.place(fault))
-  spec added = faults[done..].map(fault => line.place(fault))
   @add_all(line, faults[done..])
-  proof if is_ready {
-    prove before + added == old @standing + faults.map(fault => line.place(fault))
-    later_faults_stay(ended, tests, before, added)
-  }
-}
-
-// What stays true from one line to the next.
-pub spec fn Ledger.follows(self, earlier: Ledger, line: Line) -> Bool {
-  @is_balanced() and @ends_before(line.next_offset()) and every begin: Int {
-    if earlier.can_go_back_to(begin) and line.has_begun_since(begin) { @can_go_back_to(begin) }
-  }
+  proof later_faults_stay(old self, line, faults, done, faults.size, ended, tests)
 }
 
 fn Ledger.add_all(edit self, line: Line, faults: [Match]) {
-  claim @tally.window == old @tally.window
-  claim every phrase: PhraseId {
-    @fault_count(phrase)
-      == (old self).fault_count(phrase) + faults.count(fault => fault.phrase == phrase)
-  }
-
-  claim @standing == old @standing + faults.map(fault => line.place(fault))
-  claim if (old self).follows(old self, line)
-      and faults.all(fault => fault.start <= fault.end <= line.text.size) {
-    @follows(old self, line)
-  }
+  claim @has_added(old self, line, faults)
 
   for fault in faults { @add(line, fault) }
 }
 
 fn Ledger.add(edit self, line: Line, fault: Match) {
-  claim @tally.window == old @tally.window
-  claim every phrase: PhraseId {
-    @fault_count(phrase) == (old self).fault_count(phrase) + Int(phrase == fault.phrase)
-  }
-
-  claim @standing == old @standing + [line.place(fault)]
-  claim if (old self).is_balanced() { @is_balanced() }
-  claim if (old self).ends_before(line.next_offset())
-      and fault.start <= fault.end <= line.text.size {
-    @ends_before(line.next_offset())
-  }
-
-  claim every begin: Int {
-    if (old self).can_go_back_to(begin) and line.has_begun_since(begin) { @can_go_back_to(begin) }
-  }
+  claim @has_added(old self, line, [fault])
 
   @standing = proof_only(@standing + [line.place(fault)])
   receipt = @tally.add(
@@ -248,15 +119,12 @@ fn add_to_batch(edit batches: List<Batch>, start: Int, receipt: Receipt, latest_
 }
 
 fn Ledger.excuse_all(edit self, phrases: [PhraseId], begin: Int) {
-  claim @tally.window == old @tally.window
-  claim every phrase: PhraseId { @fault_count(phrase) == (old self).fault_count(phrase) }
+  claim @has_counted(old self, [])
   claim @standing
     == (old @standing).filter(fault => not (phrases.has(fault.phrase) and fault.start >= begin))
-  claim if (old self).can_go_back_to(begin) { @keeps_promises_of(old self) }
+  claim if (old self).can_go_back_to(begin) { @keeps_balance_bounds_and_begins_of(old self) }
 
   for at, phrase in phrases {
-    invariant @tally.window == old @tally.window
-
     @excuse(phrase, begin)
     proof one_more_phrase(old @standing, phrases, at, begin)
   }
@@ -264,10 +132,9 @@ fn Ledger.excuse_all(edit self, phrases: [PhraseId], begin: Int) {
 
 // Takes back the phrase's faults that start at a begin or after it.
 fn Ledger.excuse(edit self, phrase: PhraseId, begin: Int) {
-  claim @tally.window == old @tally.window
-  claim every each: PhraseId { @fault_count(each) == (old self).fault_count(each) }
+  claim @has_counted(old self, [])
   claim @standing == without(old @standing, phrase, begin)
-  claim if (old self).can_go_back_to(begin) { @keeps_promises_of(old self) }
+  claim if (old self).can_go_back_to(begin) { @keeps_balance_bounds_and_begins_of(old self) }
 
   proof what_is_left(@standing, phrase, begin)
   @standing = proof_only(without(@standing, phrase, begin))
@@ -304,4 +171,86 @@ fn take_back(edit tally: Tally, edit batches: List<Batch>, phrase: PhraseId, beg
 
   prove every batch in batches { batch.start < begin }
   count
+}
+
+// ---- The terms that the claims use ----
+
+// A fault's place in the log.
+pub spec data Fault { phrase: PhraseId, start: Int, end: Int }
+
+pub spec fn Line.place(self, fault: Match) -> Fault {
+  Fault { phrase: fault.phrase, start: @offset + fault.start, end: @offset + fault.end }
+}
+
+pub spec fn Line.place_all(self, faults: [Match]) -> [Fault] { faults.map(fault => @place(fault)) }
+
+pub spec fn Line.has_begun_since(self, begin: Int) -> Bool {
+  @latest_begin is some(latest) and begin <= latest
+}
+
+pub spec fn Line.next_offset(self) -> Int { @offset + @text.size + 1 }
+
+pub spec fn is_in_a_run(fault: Fault, ended: [Run], tests: [Test]) -> Bool {
+  any run in ended {
+    run.test < tests.size
+      and tests[run.test].excuses.has(fault.phrase)
+      and run.start <= fault.start
+      and fault.end <= run.end
+  }
+}
+
+pub spec fn left_by(ended: [Run], tests: [Test], faults: [Fault]) -> [Fault] {
+  faults.filter(fault => not is_in_a_run(fault, ended, tests))
+}
+
+// How many of a phrase's faults are in findings or were excused.
+pub spec fn Ledger.fault_count(self, phrase: PhraseId) -> Int {
+  @tally.counted(phrase) + (@excused.get(phrase) else 0)
+}
+
+// These faults have been counted since the earlier ledger, and none has been lost.
+pub spec fn Ledger.has_counted(self, earlier: Ledger, faults: [Match]) -> Bool {
+  @tally.window == earlier.tally.window and every phrase: PhraseId {
+    @fault_count(phrase)
+      == earlier.fault_count(phrase) + faults.count(fault => fault.phrase == phrase)
+  }
+}
+
+// The findings count just the faults that are standing.
+pub spec fn Ledger.is_balanced(self) -> Bool {
+  every phrase: PhraseId {
+    @tally.counted(phrase) == @standing.count(fault => fault.phrase == phrase)
+  }
+}
+
+pub spec fn Ledger.ends_before(self, limit: Int) -> Bool {
+  (every fault in @standing { fault.start < limit and fault.end < limit })
+    and every phrase: PhraseId {
+      every batch in @batches_of(phrase) { batch.start < limit }
+    }
+}
+
+// The batches from this position on hold just the faults from it on, so a run may begin there.
+pub spec fn Ledger.can_go_back_to(self, begin: Int) -> Bool {
+  every phrase: PhraseId {
+    held_from(@batches_of(phrase), begin) == standing_from(@standing, phrase, begin)
+  }
+}
+
+// Up to the line's last begin, it can go back to wherever the earlier ledger could.
+pub spec fn Ledger.can_still_go_back(self, earlier: Ledger, line: Line) -> Bool {
+  every begin: Int {
+    if earlier.can_go_back_to(begin) and line.has_begun_since(begin) { @can_go_back_to(begin) }
+  }
+}
+
+// The line comes after all that's been counted, and each of its runs can be taken back.
+pub spec fn Ledger.is_ready_for(self, line: Line, faults: [Match], ended: [Run]) -> Bool {
+  @is_balanced()
+    and @ends_before(line.offset)
+    and positions.are_within(faults, line.text.size)
+    and are_in_order(ended, run => run.end)
+    and every run in ended {
+      line.offset <= run.end and line.has_begun_since(run.start) and @can_go_back_to(run.start)
+    }
 }

@@ -282,16 +282,12 @@ proof fn standing_follows(
   require are_counted(standing, lines, search), search.describes(sightings, line.text)
   require are_new_runs(ended, lines, line.text, search.tests), line.offset == rules.size_of(lines)
   claim are_counted(
-    ledger.left_by(
-      ended,
-      search.tests,
-      standing + sightings.faults.map(fault => line.place(fault)),
-    ),
+    ledger.left_by(ended, search.tests, standing + line.place_all(sightings.faults)),
     lines + [line.text],
     search,
   )
 
-  added = sightings.faults.map(fault => line.place(fault))
+  added = line.place_all(sightings.faults)
   prove every id, phrase in search.phrases {
     starts_of(ledger.left_by(ended, search.tests, standing + added), id)
       == rules.counted_starts(lines + [line.text], search.tests, id, phrase)
@@ -306,7 +302,7 @@ proof fn standing_follows(
 }
 
 proof fn placing_shifts_starts(line: Line, faults: [Match], id: PhraseId) {
-  claim starts_of(faults.map(fault => line.place(fault)), id)
+  claim starts_of(line.place_all(faults), id)
     == rules.shifted(matcher.starts_of(faults, id), line.offset)
 }
 
