@@ -42,12 +42,7 @@ pub fn Ledger.new(window: Window) -> Ledger {
 // end, it counts the faults up to there, and then takes back those that the run excuses.
 pub fn Ledger.add_line(edit self, line: Line, faults: [Match], ended: [Run], tests: [Test]) {
   claim @has_counted(old self, faults)
-  claim if (old self).is_ready_for(line, faults, ended) {
-    @standing == left_by(ended, tests, old @standing + line.place_all(faults))
-      and @is_balanced()
-      and @ends_before(line.next_offset())
-      and @can_still_go_back(old self, line)
-  }
+  claim @has_added_line(old self, line, faults, ended, tests)
 
   var done = 0
   for at, run in ended {
@@ -253,4 +248,21 @@ pub spec fn Ledger.is_ready_for(self, line: Line, faults: [Match], ended: [Run])
     and every run in ended {
       line.offset <= run.end and line.has_begun_since(run.start) and @can_go_back_to(run.start)
     }
+}
+
+// Just the faults that none of the line's runs holds are left standing, and the next line can come.
+pub spec fn Ledger.has_added_line(
+  self,
+  earlier: Ledger,
+  line: Line,
+  faults: [Match],
+  ended: [Run],
+  tests: [Test],
+) -> Bool {
+  if earlier.is_ready_for(line, faults, ended) {
+    @standing == left_by(ended, tests, earlier.standing + line.place_all(faults))
+      and @is_balanced()
+      and @ends_before(line.next_offset())
+      and @can_still_go_back(earlier, line)
+  }
 }

@@ -37,6 +37,8 @@ type Role = phrase(PhraseId) | context(PhraseId) | begin(TestId) | end(TestId)
 // and in the rest of the code, a *fault* is one of those that none of its own contexts excuses.
 pub data Sightings { matches: List<Match>, faults: List<Match>, banners: List<Banner> }
 
+pub fn Sightings.is_empty(self) -> Bool { @matches.is_empty() and @banners.is_empty() }
+
 // A place where the searcher found one of its needles.
 data Hit { needle: Int, end: Int }
 

@@ -59,6 +59,21 @@ pub spec fn Misses.adds_misses(
   }
 }
 
+// The line's matches are added, and so is a miss for each of its runs that lacks an expected one.
+pub spec fn Misses.has_added_line(
+  self,
+  earlier: Misses,
+  matches: [Match],
+  offset: Int,
+  ended: [Run],
+  tests: [Test],
+) -> Bool {
+  @adds_matches(earlier, matches, offset)
+    and if are_in_order(matches, each => each.end) and are_in_order(ended, run => run.end) {
+      @adds_misses(earlier, matches, offset, ended, tests)
+    }
+}
+
 pub fn Misses.new() -> Misses {
   claim every phrase: PhraseId {
     (every begin: Int { not result.has_match_from(phrase, begin) })
@@ -71,10 +86,7 @@ pub fn Misses.new() -> Misses {
 // Takes all the matches in a line that starts at `offset`, and the runs that end in it, each in the
 // order of their ends.
 pub fn Misses.add_line(edit self, matches: [Match], offset: Int, ended: [Run], tests: [Test]) {
-  claim @adds_matches(old self, matches, offset)
-  claim if are_in_order(matches, each => each.end) and are_in_order(ended, run => run.end) {
-    @adds_misses(old self, matches, offset, ended, tests)
-  }
+  claim @has_added_line(old self, matches, offset, ended, tests)
 
   spec is_ordered = are_in_order(matches, each => each.end) and are_in_order(ended, run => run.end)
   var done = 0

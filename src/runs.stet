@@ -79,6 +79,32 @@ pub spec fn Pairing.adds_banners(
   }
 }
 
+pub spec fn Pairing.may_begin_at(self, start: Int, banners: [Banner], offset: Int) -> Bool {
+  @is_open_at(start) or any banner in banners { start == offset + banner.start }
+}
+
+// The line's banners are added. Each run that they end, and each test that's left open, began at an
+// earlier open begin or in this line. The runs end at its banners, and in the same order.
+pub spec fn Pairing.has_added_line(
+  self,
+  before: Pairing,
+  banners: [Banner],
+  offset: Int,
+  ended: [Run],
+) -> Bool {
+  @adds_banners(before, banners, offset, ended)
+    and (every run in ended {
+      @has_begun_since(run.start) and before.may_begin_at(run.start, banners, offset)
+    })
+    and (every start: Int {
+      if @is_open_at(start) { before.may_begin_at(start, banners, offset) }
+    })
+    and (every run in ended {
+      any banner in banners { run.end == offset + banner.end }
+    })
+    and if are_in_order(banners, banner => banner.end) { are_in_order(ended, run => run.end) }
+}
+
 pub fn Pairing.new() -> Pairing {
   claim every id: TestId { result.has_seen(id, []) }
   claim every start: Int { not result.is_open_at(start) }
@@ -88,37 +114,11 @@ pub fn Pairing.new() -> Pairing {
 
 // Takes the banners of a line that starts at `offset`, and returns the runs that end in it.
 pub fn Pairing.add_line(edit self, banners: [Banner], offset: Int, line_number: Int) -> List<Run> {
-  claim @adds_banners(old self, banners, offset, result)
-  claim every run in result {
-    @has_begun_since(run.start) and (old self).may_begin_at(run.start, banners, offset)
-  }
-
-  claim every start: Int {
-    if @is_open_at(start) { (old self).may_begin_at(start, banners, offset) }
-  }
-
-  claim every run in result {
-    any banner in banners { run.end == offset + banner.end }
-  }
-
-  claim if are_in_order(banners, banner => banner.end) { are_in_order(result, run => run.end) }
+  claim @has_added_line(old self, banners, offset, result)
 
   var ended = List<Run>()
   for at, banner in banners {
-    invariant @adds_banners(old self, banners[..at], offset, ended)
-    invariant every run in ended {
-      @has_begun_since(run.start) and (old self).may_begin_at(run.start, banners, offset)
-    }
-
-    invariant every start: Int {
-      if @is_open_at(start) { (old self).may_begin_at(start, banners, offset) }
-    }
-
-    invariant every run in ended {
-      any done in 0..at { run.end == offset + banners[done].end }
-    }
-
-    invariant if are_in_order(banners, banner => banner.end) { are_in_order(ended, run => run.end) }
+    invariant @has_added_line(old self, banners[..at], offset, ended)
 
     placed = Banner { ..banner, start: offset + banner.start, end: offset + banner.end }
     if @add(placed, line_number) is some(run) { ended.push(run) }
@@ -130,10 +130,6 @@ pub fn Pairing.add_line(edit self, banners: [Banner], offset: Int, line_number: 
   }
 
   ended
-}
-
-pub spec fn Pairing.may_begin_at(self, start: Int, banners: [Banner], offset: Int) -> Bool {
-  @is_open_at(start) or any banner in banners { start == offset + banner.start }
 }
 
 // Takes a banner that's been moved to its place in the log, and returns the run that it ends.

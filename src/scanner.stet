@@ -30,36 +30,16 @@ pub type Scan {
   pub readonly lines: ProofOnly<List<List<u8>>> = proof_only([]),
 }
 
-pub spec fn Scan.window(self) -> Window { @ledger.tally.window }
-
-pub spec fn Scan.accounts_for_its_lines(self, search: Matcher) -> Bool {
-  opaque
-  @is_blank == rules.are_blank(@lines)
-    and @is_unfinished(search) == rules.are_unfinished(@lines, search)
-    and (every id: PhraseId { id < search.phrases.size or @ledger.fault_count(id) == 0 })
-    and if search.is_search_exact() {
-      @offset == rules.size_of(@lines) and are_tracked(@ledger, @pairing, @misses, @lines, search)
-    }
-}
-
 pub fn Scan.new(window: Window) -> Scan {
   claim result.lines.is_empty() and result.window() == window
   claim every search: Matcher { result.accounts_for_its_lines(search) }
 
-  scan = Scan { ledger: Ledger(window), pairing: Pairing(), misses: Misses() }
-
-  scan
+  Scan { ledger: Ledger(window), pairing: Pairing(), misses: Misses() }
 }
 
 pub fn Scan.add_line(edit self, search: Matcher, line: [u8]) {
-  claim @window() == (old self).window()
-  claim every phrase: PhraseId {
-    @ledger.fault_count(phrase)
-      == (old self).ledger.fault_count(phrase)
-        + search.sightings_in(line).faults.count(fault => fault.phrase == phrase)
-  }
-
   claim @lines == old @lines + [line]
+  claim @ledger.has_counted(old @ledger, search.sightings_in(line).faults)
   claim if (old self).accounts_for_its_lines(search) { @accounts_for_its_lines(search) }
 
   @line_count += 1
@@ -68,39 +48,29 @@ pub fn Scan.add_line(edit self, search: Matcher, line: [u8]) {
     @has_finish_text = line.contains(text)
   }
 
-  if stamps.time_of(line) is some(stamp) {
-    first = @first_stamp else stamp
-    @first_stamp = first
-    @elapsed = stamp - first
-  }
+  if stamps.time_of(line) is some(stamp) { @set_clock(stamp) }
 
+  // Most lines have nothing in them.
   sightings = search.sightings_in(line)
-  if sightings.matches.is_empty() and sightings.banners.is_empty() {
-    // Most lines have nothing in them, so they skip the rest.
-    proof if @is_ready_for(sightings, line, search) {
-      no_sightings_change_nothing(@ledger, @pairing, @misses, @lines, line, sightings, search)
-    }
-  } else {
-    @record(sightings, line, search)
-  }
+  if not sightings.is_empty() { @record(sightings, line, search) }
+  @offset += line.size + 1
 
   @lines = proof_only(@lines + [line])
-  @offset += line.size + 1
+  proof no_sightings_change_nothing(old self, sightings, line, search)
 }
 
+fn Scan.set_clock(edit self, stamp: Moment) {
+  first = @first_stamp else stamp
+  @first_stamp = first
+  @elapsed = stamp - first
+}
+
+// Pairs the line's banners into runs, checks each run that ends for what it should have caused, and
+// counts the faults.
 fn Scan.record(edit self, sightings: Sightings, text: [u8], search: Matcher) {
-  claim @window() == (old self).window()
-  claim every phrase: PhraseId {
-    @ledger.fault_count(phrase)
-      == (old self).ledger.fault_count(phrase)
-        + sightings.faults.count(fault => fault.phrase == phrase)
-  }
+  claim @ledger.has_counted(old @ledger, sightings.faults)
+  claim if (old self).is_ready_for(sightings, text, search) { @tracks(@lines + [text], search) }
 
-  claim if (old self).is_ready_for(sightings, text, search) {
-    are_tracked(@ledger, @pairing, @misses, @lines + [text], search)
-  }
-
-  spec is_ready = @is_ready_for(sightings, text, search)
   var ended = List<Run>()
   if not search.tests.is_empty() {
     ended = @pairing.add_line(sightings.banners, @offset, @line_count)
@@ -109,20 +79,8 @@ fn Scan.record(edit self, sightings: Sightings, text: [u8], search: Matcher) {
 
   latest_begin = @pairing.latest_begin
   line = Line { text, number: @line_count, time: @elapsed, offset: @offset, latest_begin }
-  proof if is_ready {
-    if not search.tests.is_empty() {
-      banners_follow(old @pairing, @pairing, @lines, text, sightings, ended, search)
-      misses_follow(old @misses, @misses, @lines, text, sightings, ended, search)
-    }
-
-    ledger.can_go_back_to_what_is_ahead(@ledger, @offset)
-  }
-
   @ledger.add_line(line, sightings.faults, ended, search.tests)
-  proof if is_ready {
-    standing_follows(old @ledger.standing, @lines, line, sightings, ended, search)
-    counts_follow(old @ledger, @ledger, @lines, text, sightings, search)
-  }
+  proof one_more_line(old self, self, sightings, line, ended, search)
 }
 
 fn Scan.is_unfinished(self, search: Matcher) -> Bool {
@@ -142,9 +100,7 @@ pub fn Scan.finish(self, search: Matcher) -> Board {
 
   claim if @accounts_for_its_lines(search) { result.accounts_for(@lines, search) }
 
-  proof if @accounts_for_its_lines(search) and search.is_search_exact() {
-    the_end_follows(@ledger, @pairing, @misses, @lines, search)
-  }
+  proof if @tracks(@lines, search) { the_end_follows(@ledger, @pairing, @misses, @lines, search) }
 
   Board {
     findings: @ledger.tally.findings(),
@@ -154,4 +110,16 @@ pub fn Scan.finish(self, search: Matcher) -> Board {
     is_blank: @is_blank,
     is_unfinished: @is_unfinished(search),
   }
+}
+
+// ---- The terms that the claims use ----
+
+pub spec fn Scan.window(self) -> Window { @ledger.tally.window }
+
+pub spec fn Scan.accounts_for_its_lines(self, search: Matcher) -> Bool {
+  opaque
+  @is_blank == rules.are_blank(@lines)
+    and @is_unfinished(search) == rules.are_unfinished(@lines, search)
+    and (every id: PhraseId { id < search.phrases.size or @ledger.fault_count(id) == 0 })
+    and if search.is_search_exact() { @offset == rules.size_of(@lines) and @tracks(@lines, search) }
 }

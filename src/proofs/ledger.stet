@@ -23,7 +23,7 @@ spec fn Ledger.has_added(self, earlier: Ledger, line: Line, faults: [Match]) -> 
         }
 }
 
-// What `add_line` claims, for just the first `done` faults and the first `at` runs.
+// The same as `has_added_line`, for just the first `done` faults and the first `at` runs.
 spec fn Ledger.has_added_part_of_line(
   self,
   earlier: Ledger,

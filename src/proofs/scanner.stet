@@ -2,9 +2,12 @@
 part of scanner
 
 spec fn Scan.is_ready_for(self, sightings: Sightings, line: [u8], search: Matcher) -> Bool {
-  @offset == rules.size_of(@lines)
-    and search.describes(sightings, line)
-    and are_tracked(@ledger, @pairing, @misses, @lines, search)
+  @offset == rules.size_of(@lines) and search.describes(sightings, line) and @tracks(@lines, search)
+}
+
+// The ledger, the pairing and the misses are what the rules give for these lines.
+spec fn Scan.tracks(self, lines: [List<u8>], search: Matcher) -> Bool {
+  are_tracked(@ledger, @pairing, @misses, lines, search)
 }
 
 spec fn are_tracked(
@@ -74,18 +77,18 @@ spec fn are_new_runs(ended: [Run], lines: [List<u8>], line: [u8], tests: [Test])
 }
 
 proof fn no_sightings_change_nothing(
-  book: Ledger,
-  pairing: Pairing,
-  missed: Misses,
-  lines: [List<u8>],
-  line: [u8],
+  scan: Scan,
   sightings: Sightings,
+  line: [u8],
   search: Matcher,
 ) {
-  require are_tracked(book, pairing, missed, lines, search), search.describes(sightings, line)
-  require sightings.matches.is_empty(), sightings.faults.is_empty(), sightings.banners.is_empty()
-  claim are_tracked(book, pairing, missed, lines + [line], search)
+  spec is_quiet = sightings.is_empty() and sightings.faults.is_empty()
+  spec is_ready = scan.is_ready_for(sightings, line, search)
+  claim if is_quiet and is_ready { scan.tracks(scan.lines + [line], search) }
 
+  if not (is_quiet and is_ready) { return }
+
+  lines = scan.lines
   prove every listed in search.tests {
     rules.marks_in(lines + [line], listed) == rules.marks_in(lines, listed)
   }
@@ -101,8 +104,44 @@ proof fn no_sightings_change_nothing(
     prove matcher.unexcused_starts(phrase, line).is_empty()
     counted_starts_grow(lines, line, [], search.tests, id, phrase)
   }
+}
 
-  prove tracks_faults(book, lines + [line], search)
+// Together, what the pairing, the misses and the ledger each claim of a line keeps to the rules.
+proof fn one_more_line(
+  before: Scan,
+  after: Scan,
+  sightings: Sightings,
+  line: Line,
+  ended: [Run],
+  search: Matcher,
+) {
+  require line.offset == before.offset, line.latest_begin == after.pairing.latest_begin
+  require if search.tests.is_empty() {
+    ended.is_empty() and identical(after.pairing, before.pairing)
+  } else {
+    after.pairing.has_added_line(before.pairing, sightings.banners, line.offset, ended)
+      and after.misses.has_added_line(
+        before.misses, sightings.matches, line.offset, ended, search.tests,
+      )
+  }
+
+  require after.ledger.has_counted(before.ledger, sightings.faults)
+  require after.ledger.has_added_line(before.ledger, line, sightings.faults, ended, search.tests)
+  claim if before.is_ready_for(sightings, line.text, search) {
+    after.tracks(before.lines + [line.text], search)
+  }
+
+  if not before.is_ready_for(sightings, line.text, search) { return }
+
+  (lines, text) = (before.lines, line.text)
+  if not search.tests.is_empty() {
+    banners_follow(before.pairing, after.pairing, lines, text, sightings, ended, search)
+    misses_follow(before.misses, after.misses, lines, text, sightings, ended, search)
+  }
+
+  ledger.can_go_back_to_what_is_ahead(before.ledger, line.offset)
+  standing_follows(before.ledger.standing, lines, line, sightings, ended, search)
+  counts_follow(before.ledger, after.ledger, lines, text, sightings, search)
 }
 
 proof fn banners_follow(
