@@ -30,81 +30,6 @@ pub type Pairing {
 }
   claim every _, begin in @open { @latest_begin is some(latest) and begin.start <= latest }
 
-// One test's banners so far. `every marks: List<Mark>` would cover only the lists that fit in
-// memory, and the rules put no limit on a log. A list in a spec record can be any size.
-pub spec data History { marks: List<Mark> }
-
-pub spec fn Banner.mark(self) -> Mark { Mark { is_begin: @is_begin, start: @start, end: @end } }
-
-pub spec fn marks_of(banners: [Banner], id: TestId) -> [Mark] {
-  banners.filter(banner => banner.test == id).map(banner => banner.mark())
-}
-
-pub spec fn spans_of(ended: [Run], id: TestId) -> [Span] {
-  ended.filter(run => run.test == id).map(run => Span { start: run.start, end: run.end })
-}
-
-// This is the state that a test is in after these banners.
-pub spec fn Pairing.has_seen(self, id: TestId, marks: [Mark]) -> Bool {
-  @open.has(id) == (marks.size > 0 and marks[marks.size - 1].is_begin)
-    and (if @open.get(id) is some(begin) { begin.start == marks[marks.size - 1].start })
-    and @broken.has(id) == any at in 1..marks.size { marks[at - 1].is_begin and marks[at].is_begin }
-}
-
-pub spec fn Pairing.is_open_at(self, start: Int) -> Bool {
-  any _, begin in @open { begin.start == start }
-}
-
-pub spec fn Pairing.has_begun_since(self, start: Int) -> Bool {
-  @latest_begin is some(latest) and start <= latest
-}
-
-// Whatever banners came before, these are now added to them, and `ended` has the runs that they
-// end.
-pub spec fn Pairing.adds_banners(
-  self,
-  before: Pairing,
-  banners: [Banner],
-  offset: Int,
-  ended: [Run],
-) -> Bool {
-  every id: TestId {
-    every earlier: History {
-      if before.has_seen(id, earlier.marks) {
-        spec marks = earlier.marks + rules.moved(marks_of(banners, id), offset)
-        @has_seen(id, marks)
-          and rules.runs_among(marks) == rules.runs_among(earlier.marks) + spans_of(ended, id)
-      }
-    }
-  }
-}
-
-pub spec fn Pairing.may_begin_at(self, start: Int, banners: [Banner], offset: Int) -> Bool {
-  @is_open_at(start) or any banner in banners { start == offset + banner.start }
-}
-
-// The line's banners are added. Each run that they end, and each test that's left open, began at an
-// earlier open begin or in this line. The runs end at its banners, and in the same order.
-pub spec fn Pairing.has_added_line(
-  self,
-  before: Pairing,
-  banners: [Banner],
-  offset: Int,
-  ended: [Run],
-) -> Bool {
-  @adds_banners(before, banners, offset, ended)
-    and (every run in ended {
-      @has_begun_since(run.start) and before.may_begin_at(run.start, banners, offset)
-    })
-    and (every start: Int {
-      if @is_open_at(start) { before.may_begin_at(start, banners, offset) }
-    })
-    and (every run in ended {
-      any banner in banners { run.end == offset + banner.end }
-    })
-    and if are_in_order(banners, banner => banner.end) { are_in_order(ended, run => run.end) }
-}
-
 pub fn Pairing.new() -> Pairing {
   claim every id: TestId { result.has_seen(id, []) }
   claim every start: Int { not result.is_open_at(start) }
@@ -198,15 +123,92 @@ pub fn Pairing.lapses(self, tests: [Test]) -> List<Lapse> {
   lapses
 }
 
+fn Pairing.broken_begins(self, id: TestId) -> Count? {
+  begin = @open.get(id) else return @broken.get(id)
+  earlier = @broken.get(id) else Count { first_line: begin.line_number }
+  Count { ..earlier, times: earlier.times + 1 }
+}
+
+// ---- The terms that the claims use ----
+
+// One test's banners so far. `every marks: List<Mark>` would cover only the lists that fit in
+// memory, and the rules put no limit on a log. A list in a spec record can be any size.
+pub spec data History { marks: List<Mark> }
+
+pub spec fn Banner.mark(self) -> Mark { Mark { is_begin: @is_begin, start: @start, end: @end } }
+
+pub spec fn marks_of(banners: [Banner], id: TestId) -> [Mark] {
+  banners.filter(banner => banner.test == id).map(banner => banner.mark())
+}
+
+pub spec fn spans_of(ended: [Run], id: TestId) -> [Span] {
+  ended.filter(run => run.test == id).map(run => Span { start: run.start, end: run.end })
+}
+
+// This is the state that a test is in after these banners.
+pub spec fn Pairing.has_seen(self, id: TestId, marks: [Mark]) -> Bool {
+  @open.has(id) == (marks.size > 0 and marks[marks.size - 1].is_begin)
+    and (if @open.get(id) is some(begin) { begin.start == marks[marks.size - 1].start })
+    and @broken.has(id) == any at in 1..marks.size { marks[at - 1].is_begin and marks[at].is_begin }
+}
+
+pub spec fn Pairing.is_open_at(self, start: Int) -> Bool {
+  any _, begin in @open { begin.start == start }
+}
+
+pub spec fn Pairing.has_begun_since(self, start: Int) -> Bool {
+  @latest_begin is some(latest) and start <= latest
+}
+
+// Whatever banners came before, these are now added to them, and `ended` has the runs that they
+// end.
+pub spec fn Pairing.adds_banners(
+  self,
+  before: Pairing,
+  banners: [Banner],
+  offset: Int,
+  ended: [Run],
+) -> Bool {
+  every id: TestId {
+    every earlier: History {
+      if before.has_seen(id, earlier.marks) {
+        spec marks = earlier.marks + rules.moved(marks_of(banners, id), offset)
+        @has_seen(id, marks)
+          and rules.runs_among(marks) == rules.runs_among(earlier.marks) + spans_of(ended, id)
+      }
+    }
+  }
+}
+
+pub spec fn Pairing.may_begin_at(self, start: Int, banners: [Banner], offset: Int) -> Bool {
+  @is_open_at(start) or any banner in banners { start == offset + banner.start }
+}
+
+// The line's banners are added. Each run that they end, and each test that's left open, began at an
+// earlier open begin or in this line. The runs end at its banners, and in the same order.
+pub spec fn Pairing.has_added_line(
+  self,
+  before: Pairing,
+  banners: [Banner],
+  offset: Int,
+  ended: [Run],
+) -> Bool {
+  @adds_banners(before, banners, offset, ended)
+    and (every run in ended {
+      @has_begun_since(run.start) and before.may_begin_at(run.start, banners, offset)
+    })
+    and (every start: Int {
+      if @is_open_at(start) { before.may_begin_at(start, banners, offset) }
+    })
+    and (every run in ended {
+      any banner in banners { run.end == offset + banner.end }
+    })
+    and if are_in_order(banners, banner => banner.end) { are_in_order(ended, run => run.end) }
+}
+
 pub spec fn Pairing.has_broken(self, id: TestId) -> Bool { @open.has(id) or @broken.has(id) }
 
 pub proof fn broken_means_broken(pairing: Pairing, id: TestId, marks: [Mark]) {
   require pairing.has_seen(id, marks)
   claim pairing.has_broken(id) == rules.has_broken_begin(marks)
-}
-
-fn Pairing.broken_begins(self, id: TestId) -> Count? {
-  begin = @open.get(id) else return @broken.get(id)
-  earlier = @broken.get(id) else Count { first_line: begin.line_number }
-  Count { ..earlier, times: earlier.times + 1 }
 }
