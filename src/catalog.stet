@@ -36,44 +36,68 @@ pub data Catalog { phrases: List<Phrase>, tests: List<Test> = [], finish_text: T
 pub type PhraseId = Size
 pub type TestId = Size
 
-pub table Mistake   | message: LogLine {
-  odd_line_break    | "each line has to end with LF or CR LF"
-  unknown_label     | "expected critical:, warning:, info:, benign:, during:, expect:, test: or finish:, and then some text"
-  no_text           | "there's no text after the colon"
-  stray_quote       | "put the whole text in straight double quotes, and any comment on a line of its own"
-  trailing_comment  | "move the comment to a line of its own, or quote the text if the # is part of it"
-  noisy_text        | "this text has a NUL or a color code, and those are dropped from logs"
-  repeated_phrase   | "this phrase is already in the catalog"
-  orphan_context    | "a benign context has to come after its phrase"
-  unrelated_context | "this context doesn't contain its phrase, so it could never excuse it"
-  bare_context      | "this context is the same as its phrase, so it would excuse every match"
-  repeated_finish   | "the catalog already has a finish: line"
-  finish_context    | "a benign context has to come after its phrase, with no finish: line between"
-  test_context      | "a benign context has to come after its phrase, with no test between"
-  commented_phrase  | "a commented-out phrase comes before this line, so comment this line out too, or move it"
-  missing_banner    | "a test has to be followed by its begin: line, and then its end: line"
-  stray_banner      | "begin: and end: can only be the two entries after a test: line"
-  nested_banners    | "one of this test's banners contains the other"
-  repeated_test     | "the catalog already has a test with this name"
-  unknown_test      | "the catalog has no test with this name"
-  test_named_twice  | "this phrase already names this test"
+// What's wrong with a line. An *excuse* is a `benign:`, `during:` or `expect:` line.
+pub type Mistake =
+  | odd_line_break
+  | unknown_label
+  | no_text
+  | invisible(Char)
+  | stray_quote
+  | trailing_comment
+  | noisy_text
+  | repeated_phrase
+  | orphan_excuse
+  | unrelated_context
+  | bare_context
+  | repeated_finish
+  | excuse_after_finish
+  | excuse_after_test
+  | commented_phrase
+  | missing_banner
+  | stray_banner
+  | nested_banners
+  | repeated_test
+  | unknown_test
+  | test_named_twice
+
+pub type Invalid = line(number: Int, mistake: Mistake) | no_phrases
+
+fn Mistake.message(self) -> Text {
+  match self {
+    :odd_line_break => "each line has to end with LF or CR LF"
+    :unknown_label => "expected critical:, warning:, info:, benign:, during:, expect:, test: or finish:, and then some text"
+    :no_text => "there's no text after the colon"
+    :invisible(char) => {
+      code = Int(char).hex(4).upper_ascii()
+      "this text has U+{code}, which is invisible or looks like a space, so retype it"
+    }
+    :stray_quote =>
+      "put the whole text in straight double quotes, and any comment on a line of its own"
+    :trailing_comment =>
+      "move the comment to a line of its own, or quote the text if the # is part of it"
+    :noisy_text => "this text has a NUL or a color code, and those are dropped from logs"
+    :repeated_phrase => "this phrase is already in the catalog"
+    :orphan_excuse => "a benign context has to come after its phrase"
+    :unrelated_context => "this context doesn't contain its phrase, so it could never excuse it"
+    :bare_context => "this context is the same as its phrase, so it would excuse every match"
+    :repeated_finish => "the catalog already has a finish: line"
+    :excuse_after_finish =>
+      "a benign context has to come after its phrase, with no finish: line between"
+    :excuse_after_test => "a benign context has to come after its phrase, with no test between"
+    :commented_phrase =>
+      "a commented-out phrase comes before this line, so comment this line out too, or move it"
+    :missing_banner => "a test has to be followed by its begin: line, and then its end: line"
+    :stray_banner => "begin: and end: can only be the two entries after a test: line"
+    :nested_banners => "one of this test's banners contains the other"
+    :repeated_test => "the catalog already has a test with this name"
+    :unknown_test => "the catalog has no test with this name"
+    :test_named_twice => "this phrase already names this test"
+  }
 }
-
-// A mistake whose message has to name a character.
-type Invisible { char: Char }
-
-pub type Invalid =
-  | line(number: Int, mistake: Mistake)
-  | invisible(number: Int, char: Char)
-  | no_phrases
 
 pub fn Invalid.message(self) -> Text {
   match self {
-    :line(number, mistake) => "line {number}: {mistake.message}"
-    :invisible(number, char) => {
-      code = Int(char).hex(4).upper_ascii()
-      "line {number}: this text has U+{code}, which is invisible or looks like a space, so retype it"
-    }
+    :line(number, mistake) => "line {number}: {mistake.message()}"
     :no_phrases => "the catalog has no phrases"
   }
 }
@@ -130,14 +154,14 @@ data Heading { line_number: Int, name: Text, begin: Text? = none }
 // A `during:` or `expect:` line. Its test may come later, so it's looked up at the end.
 data Mention { line_number: Int, phrase: PhraseId, test_name: Text, is_expected: Bool }
 
-// The entries that have been read so far. `context_mistake` says why no context may come next.
+// The entries that have been read so far. `excuse_mistake` says why no excuse may come next.
 type Parser {
   phrases: List<Phrase> = [],
   tests: List<Test> = [],
   finish_text: Text? = none,
   heading: Heading? = none,
   mentions: List<Mention> = [],
-  context_mistake: Mistake? = :orphan_context,
+  excuse_mistake: Mistake? = :orphan_excuse,
 }
 
 pub fn parse(source: Str) -> Catalog {
@@ -170,18 +194,13 @@ pub fn parse(source: Str) -> Catalog {
 
     entry = unicode.trim(line)
     if hides_a_line(entry) { fail Invalid.line(index + 1, :odd_line_break) }
-    if is_commented_phrase(entry) { parser.context_mistake = :commented_phrase }
+    if is_commented_phrase(entry) { parser.excuse_mistake = :commented_phrase }
     if entry.is_empty() or entry.starts_with("#") { continue }
     if parser.heading is some(heading) and not entry.starts_with(heading.next_label()) {
       fail Invalid.line(heading.line_number, :missing_banner)
     }
 
-    parser.add_entry(entry, index + 1) catch e {
-      match e {
-        Mistake(mistake) => fail Invalid.line(index + 1, mistake)
-        Invisible(found) => fail Invalid.invisible(index + 1, found.char)
-      }
-    }
+    parser.add_entry(entry, index + 1) catch mistake { fail Invalid.line(index + 1, mistake) }
   }
 
   if parser.heading is some(heading) { fail Invalid.line(heading.line_number, :missing_banner) }
@@ -241,12 +260,12 @@ fn Parser.add_phrase(edit self, severity: Severity, written: Str) {
   text = read_text(written)
   if @phrases.any(phrase => phrase.text == text) { fail Mistake.repeated_phrase }
   @phrases.push(Phrase { text, severity })
-  @context_mistake = none
+  @excuse_mistake = none
 }
 
-// Returns the phrase that a `benign:`, `during:` or `expect:` line would belong to.
+// Returns the phrase that an excuse would belong to.
 fn Parser.current_phrase(self) -> PhraseId {
-  if @context_mistake is some(mistake) { fail mistake }
+  if @excuse_mistake is some(mistake) { fail mistake }
   @phrases.size - 1
 }
 
@@ -267,7 +286,7 @@ fn Parser.add_heading(edit self, written: Str, line_number: Int) {
   name = read_text(written)
   if @tests.any(each => each.name == name) { fail Mistake.repeated_test }
   @heading = Heading { line_number, name }
-  @context_mistake = :test_context
+  @excuse_mistake = :excuse_after_test
 }
 
 // `parse` has checked that this is the banner that any heading needs next.
@@ -286,7 +305,7 @@ fn Parser.add_banner(edit self, written: Str) {
 fn Parser.add_finish(edit self, written: Str) {
   if @finish_text is not none { fail Mistake.repeated_finish }
   @finish_text = read_text(written)
-  @context_mistake = :finish_context
+  @excuse_mistake = :excuse_after_finish
 }
 
 // Reads what follows a label's colon. Quotes keep the spaces at a text's ends, and any # in it.
@@ -298,7 +317,7 @@ fn read_text(written: Str) -> Str {
   text = quoted else trimmed
 
   // This comes first, since a quote with such a character beside it only looks right.
-  if text.char_list().first_where(is_invisible) is some(char) { fail Invisible { char } }
+  if text.char_list().first_where(is_invisible) is some(char) { fail Mistake.invisible(char) }
   if quoted is none and has_stray_quote(trimmed) { fail Mistake.stray_quote }
   if quoted is none and has_comment(trimmed) { fail Mistake.trailing_comment }
   if text.is_empty() { fail Mistake.no_text }

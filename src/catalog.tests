@@ -31,7 +31,7 @@ expect parse("critical:  ") fails Invalid.line(1, :no_text)
 expect parse(`critical: ""`) fails Invalid.line(1, :no_text)
 expect parse("critical: a\nbenign:") fails Invalid.line(2, :no_text)
 expect parse("critical: a\ninfo: a") fails Invalid.line(2, :repeated_phrase)
-expect parse("benign: a") fails Invalid.line(1, :orphan_context)
+expect parse("benign: a") fails Invalid.line(1, :orphan_excuse)
 expect parse("critical: a\ninfo: b\nbenign: no a") fails Invalid.line(3, :unrelated_context)
 expect parse("info: a\nbenign: \"a\"") fails Invalid.line(2, :bare_context)
 expect parse("info: a\nbenign: \"a \"").phrases[0].benign == ["a "]
@@ -289,7 +289,7 @@ test "a comment never becomes part of a text" (words: Marks, remark: Marks) {
     if space is ' ' | '\t' {
       expect parse(source) fails Invalid.line(2, _)
     } else {
-      expect parse(source) fails Invalid.invisible(2, char) and char == space
+      expect parse(source) fails Invalid.line(2, :invisible(char)) and char == space
     }
   }
 }
@@ -300,7 +300,7 @@ test "spaces of any kind are dropped from around a text, and only plain ones may
   space = each("\u{a0}", "\u{2009}", "\u{3000}")
   expect parse("critical:{space}ECC error{space}").phrases[0].text == "ECC error"
   expect parse("{space}critical: \"ECC \"{space}").phrases[0].text == "ECC "
-  expect parse("critical: \"ECC{space}\"") fails Invalid.invisible(1, _)
+  expect parse("critical: \"ECC{space}\"") fails Invalid.line(1, :invisible(_))
 }
 
 test "a text may have an escape, but not a NUL or a color code" {
@@ -380,8 +380,13 @@ test "a finish: line may come anywhere that doesn't part a context from its phra
 expect parse("info: a\nfinish: \" done \"").finish_text == " done "
 expect parse("info: a\nfinish:") fails Invalid.line(2, :no_text)
 expect parse("finish: a\ninfo: b\nfinish: a") fails Invalid.line(3, :repeated_finish)
-expect parse("info: a\nfinish: b\n\n# c\nbenign: no a b") fails Invalid.line(5, :finish_context)
-expect parse("finish: a\nbenign: no a") fails Invalid.line(2, :finish_context)
+
+expect parse("info: a\nfinish: b\n\n# c\nbenign: no a b") fails Invalid.line(
+  5,
+  :excuse_after_finish,
+)
+
+expect parse("finish: a\nbenign: no a") fails Invalid.line(2, :excuse_after_finish)
 expect parse("finish: a") fails Invalid.no_phrases
 
 test "a context can't follow the finish: line" with scenarios {
@@ -504,9 +509,9 @@ test "a phrase has to name a known test, and only once" {
 
 test "during: and expect: go only where benign: may" {
   entry = each("benign: no a", "during: t", "expect: t")
-  expect parse("{entry}\ninfo: a\n{one_test}") fails Invalid.line(1, :orphan_context)
-  expect parse("info: a\n{one_test}{entry}") fails Invalid.line(5, :test_context)
-  expect parse("{one_test}info: a\nfinish: b\n{entry}") fails Invalid.line(6, :finish_context)
+  expect parse("{entry}\ninfo: a\n{one_test}") fails Invalid.line(1, :orphan_excuse)
+  expect parse("info: a\n{one_test}{entry}") fails Invalid.line(5, :excuse_after_test)
+  expect parse("{one_test}info: a\nfinish: b\n{entry}") fails Invalid.line(6, :excuse_after_finish)
 }
 
 expect parse("{one_test}info: a\ntest: t\nbegin: b\nend: c") fails Invalid.line(5, :repeated_test)
