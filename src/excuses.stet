@@ -25,8 +25,6 @@ pub fn unexcused(matches: [Match], contexts: [Match]) -> List<Match> {
       every i in ahead..contexts.size { contexts[i].end >= matches[at - 1].end }
     }
 
-    invariant has_earliest_starts(earliest, contexts, ahead)
-
     while ahead > 0 and contexts[ahead - 1].end >= found.end {
       invariant every i in ahead..contexts.size { contexts[i].end >= found.end }
       invariant has_earliest_starts(earliest, contexts, ahead)

@@ -237,7 +237,6 @@ fn Matcher.sort_by_role(self, hits: [Hit]) -> (List<Match>, List<Match>, List<Ba
 
   var matches = List<Match>(), contexts = List<Match>(), banners = List<Banner>()
   for at, hit in hits {
-    invariant @are_contexts_of(hits[..at], contexts)
     invariant every each in matches { at > 0 and each.end <= hits[at - 1].end }
     invariant every context in contexts { at > 0 and context.end <= hits[at - 1].end }
     invariant every banner in banners { at > 0 and banner.end <= hits[at - 1].end }

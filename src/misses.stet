@@ -32,12 +32,6 @@ pub fn Misses.add_line(edit self, matches: [Match], offset: Int, ended: [Run], t
 
     next = positions.first_past(matches, done, run.end - offset)
     @add_matches(matches[done..next], offset)
-    prove if is_ordered {
-      every phrase: PhraseId {
-        @has_match_from(phrase, run.start) == (old self).finds_in(run, phrase, matches, offset)
-      }
-    }
-
     @check(run, tests[run.test].expects)
     done = next
   }

@@ -184,10 +184,6 @@ proof fn one_test_follows_the_rule(banners: [Banner], id: TestId, line: [u8], li
 
   marks = runs.marks_of(banners, id)
   starts_are_kept(banners, id, true)
-  prove every j in 0..marks.size {
-    every i in 0..j { marks[i].end <= marks[j].end }
-  }
-
   only_one_order(marks, line.size, line, listed)
 }
 
@@ -209,10 +205,7 @@ proof fn neither_holds_the_other(a: Mark, b: Mark, line: [u8], listed: Test) {
 
 proof fn only_one_order(marks: [Mark], limit: Int, line: [u8], listed: Test) {
   require limit >= 0, every mark in marks { is_real(mark, line, listed) }
-  require every j in 0..marks.size {
-    every i in 0..j { marks[i].end <= marks[j].end }
-  }
-
+  require are_in_order(marks, mark => mark.end)
   require mark_starts(marks, true) == starts_before(limit, listed.begin, line)
   require mark_starts(marks, false) == starts_before(limit, listed.end, line)
   claim marks == rules.marks_before(limit, line, listed)

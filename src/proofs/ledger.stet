@@ -140,8 +140,6 @@ proof fn one_more_run(
   later_faults_stay(book, line, faults, done, next, ended[..at], tests)
   if book.is_ready_for(line, faults, ended)
       and positions.is_split_at(next, faults, line.offset, ended[..at + 1]) {
-    prove every fault in so_far { fault.end <= run.end }
-    prove ended[..at + 1] == ended[..at] + [run]
     a_run_holds_what_starts_in_it(ended[..at], run, tests, so_far)
   }
 }
