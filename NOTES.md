@@ -28,9 +28,8 @@
 - An option that's given twice is refused, and so is a window that isn't longer than zero.
 
 ### The catalog
-- A catalog is refused if it has no fault phrase, or repeats a phrase, a test's name or the
-  `finish:` line. So is one with a lone CR, or another line break that isn't LF, between two pieces
-  of text.
+- A catalog is refused if it repeats a test's name or the `finish:` line. So is one with a lone CR,
+  or another line break that isn't LF, between two pieces of text.
 - A `benign:`, `during:` or `expect:` line is refused if a `finish:` line or a test comes between it
   and its phrase. Otherwise the `finish:` line may be anywhere outside a test.
 - Only comments and blank lines may come between a `test:` and its banners. A test that lacks a
